@@ -24,3 +24,9 @@
 6. A wait times out once its deadline passes, and never before. One that times out or is dropped
    takes no interrupt with it.
 7. Raising, masking and acknowledging never touch the heap.
+
+## Other rules
+- A line that's raised several times before it's delivered is delivered once.
+- A line that's raised again after its delivery is delivered again, acknowledged or not.
+- Any line can be acknowledged, even one that's masked, undelivered or not pending.
+- Mask bits past the last line are kept and read back, but have no effect.

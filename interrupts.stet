@@ -15,16 +15,53 @@ NoSuchLine is Shown {
   }
 }
 
+// What acknowledging a line did.
+pub type Acknowledgment =
+  // It cleared a line whose last raise had been delivered.
+  | cleared
+  // It cleared a line whose last raise hadn't been delivered, and now never will be.
+  | discarded
+  // The line wasn't pending, so nothing changed.
+  | not_pending
+
 // The state of an interrupt controller. In each word, bit n stands for line n.
-pub type Controller { line_count: LineCount, pending: u64 = 0, mask: u64 = 0 }
+pub type Controller {
+  line_count: LineCount,
+  pending: u64 = 0,
+  mask: u64 = 0,
+  // The lines whose last raise is still owed to a waiter. A line stays pending until it's
+  // acknowledged, so the pending word alone can't stop a second delivery.
+  undelivered: u64 = 0,
+}
   claim every line in 0..64 {
     if @is_pending(line) { line < @line_count }
   }
+  claim every line in 0..64 {
+    if @is_undelivered(line) { @is_pending(line) }
+  }
   claim every method { @line_count == old @line_count }
+  // **Never twice.** Only a raise makes a line owed to a waiter.
+  claim every method except [raise] {
+    every line in 0..64 {
+      if @is_undelivered(line) { (old self).is_undelivered(line) }
+    }
+  }
+  // **Never lost.** It's owed until it's delivered or acknowledged, whatever happens to the mask.
+  claim every method except [deliver, acknowledge] {
+    every line in 0..64 {
+      if (old self).is_undelivered(line) { @is_undelivered(line) }
+    }
+  }
 
 spec fn Controller.is_pending(self, line: Int) -> Bool { has_bit(@pending, line) }
 
 spec fn Controller.is_masked(self, line: Int) -> Bool { has_bit(@mask, line) }
+
+spec fn Controller.is_undelivered(self, line: Int) -> Bool { has_bit(@undelivered, line) }
+
+spec fn Controller.is_ready(self, line: Int) -> Bool {
+  @is_pending(line) and not @is_masked(line) and @is_undelivered(line)
+}
 
 // Makes a controller whose lines are numbered from 0, with none pending and none masked.
 export fn Controller.new(line_count: LineCount) -> Controller {
@@ -47,7 +84,7 @@ export fn Controller.mask_word(self) -> u64 {
   @mask
 }
 
-// Makes a line pending, even if it's masked.
+// Makes a line pending, even if it's masked. Raises that come before one delivery count as one.
 export fn Controller.raise(edit self, line: u8) fails NoSuchLine {
   claim never allocates
   claim never frees
@@ -57,7 +94,13 @@ export fn Controller.raise(edit self, line: u8) fails NoSuchLine {
     @is_pending(each) == ((old self).is_pending(each) or succeeds and each == line)
   }
 
-  @pending |= @bit_of(line)
+  claim every each in 0..64 {
+    @is_undelivered(each) == ((old self).is_undelivered(each) or succeeds and each == line)
+  }
+
+  bit = @bit_of(line)
+  @pending |= bit
+  @undelivered |= bit
 }
 
 // Replaces the mask word. Bits past the last line have no effect, so all ones masks every line.
@@ -94,6 +137,70 @@ export fn Controller.unmask(edit self, line: u8) fails NoSuchLine {
 
   @mask &= ~@bit_of(line)
 }
+
+// Returns true if some line is ready: pending, unmasked, and not delivered since it was raised.
+export fn Controller.has_ready_line(self) -> Bool {
+  claim never allocates
+  claim never frees
+  claim result == any line in 0..64 { @is_ready(line) }
+
+  @ready_word() != 0
+}
+
+// Returns the lowest ready line, if there is one. It stays pending, but isn't ready again until
+// it's next raised.
+export fn Controller.deliver(edit self) -> u8? {
+  claim never allocates
+  claim never frees
+  claim (result is none) == every line in 0..64 { not (old self).is_ready(line) }
+  claim if result is some(line) {
+    (old self).is_ready(line) and every lower in 0..line { not (old self).is_ready(lower) }
+  }
+
+  claim if result is some(line) {
+    line < @line_count and @is_pending(line) and not @is_masked(line)
+  }
+
+  claim self == Controller { ..old self, undelivered: @undelivered }
+  claim every each in 0..64 {
+    @is_undelivered(each) == ((old self).is_undelivered(each) and result != u8(each))
+  }
+
+  ready = @ready_word()
+  if ready == 0 { return none }
+  line = ready.trailing_zeros()
+  @undelivered &= ~(u64(1) << line)
+  u8(line)
+}
+
+// Clears a line's pending bit, whether or not it's masked or has been delivered.
+export fn Controller.acknowledge(edit self, line: u8) -> Acknowledgment fails NoSuchLine {
+  claim never allocates
+  claim never frees
+  claim fails == (line >= @line_count)
+  claim @mask == old @mask
+  claim every each in 0..64 {
+    if succeeds and each == line {
+      not @is_pending(each)
+    } else {
+      @is_pending(each) == (old self).is_pending(each)
+        and @is_undelivered(each) == (old self).is_undelivered(each)
+    }
+  }
+
+  // A raise is never thrown away without the caller being told.
+  claim if succeeds { (result is :discarded) == (old self).is_undelivered(line) }
+  claim if succeeds { (result is :not_pending) == not (old self).is_pending(line) }
+
+  bit = @bit_of(line)
+  if (@pending & bit) == 0 { return :not_pending }
+  was_delivered = (@undelivered & bit) == 0
+  @pending &= ~bit
+  @undelivered &= ~bit
+  if was_delivered { :cleared } else { :discarded }
+}
+
+fn Controller.ready_word(self) -> u64 { @undelivered & ~@mask }
 
 fn Controller.bit_of(self, line: u8) -> u64 fails NoSuchLine {
   if line >= @line_count { fail NoSuchLine { line, line_count: @line_count } }
