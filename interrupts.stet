@@ -3,8 +3,6 @@
 // A panic would cost the harness its controller.
 must not panic
 
-import tasks
-
 // Each line has one bit of a 64-bit word.
 pub type LineCount = u8 where 1 <= it <= 64
 
@@ -207,74 +205,4 @@ fn Controller.ready_word(self) -> u64 { @undelivered & ~@mask }
 fn Controller.bit_of(self, line: u8) -> u64 fails NoSuchLine {
   if line >= @line_count { fail NoSuchLine { line, line_count: @line_count } }
   u64(1) << line
-}
-
-// The controller that a wait watches. A call keeps its handles while it waits, so a wait that took
-// the controller itself would lock out the devices that have to wake it.
-pub port Board {
-  // Calls the controller's `deliver`.
-  deliver() -> u8?
-
-  // Returns once the controller has a ready line, and at once if it already has one. That's what
-  // catches a line that's raised just after `deliver` found none.
-  sleep_until_ready() readonly within forever
-}
-
-claim never uses Board.deliver except [wait]
-claim never uses Board.sleep_until_ready except [wait]
-
-// How a wait ended.
-pub type Wake =
-  // The line to service, and to acknowledge.
-  | line(u8)
-  // The deadline passed. No line was taken.
-  | timeout
-
-// Sleeps until a line is ready, and returns it, unless `timeout` passes first. A line that's ready
-// at the start is returned whatever the timeout. If it's canceled, it fails and takes no line.
-export fn wait(timeout: Duration?) waits -> Wake fails NoAnswer {
-  // **Never lost.** A line that it takes is the line that it returns, so it takes at most one.
-  claim every Board.deliver() returned taken {
-    if taken is some(line) { succeeds and result == :line(line) }
-  }
-
-  claim before Board.deliver() {
-    every Board.deliver() returned taken { taken is none }
-  }
-
-  // It makes no line up, and doesn't sleep or give up without having looked for one.
-  claim if succeeds {
-    match result {
-      :line(line) => last Board.deliver() returned taken and taken == line
-      :timeout => last Board.deliver() returned none
-    }
-  }
-
-  claim before Board.sleep_until_ready() { last Board.deliver() returned none }
-
-  // **Never early.** It only times out if it has a timeout, and the clock has moved on that far.
-  claim if succeeds and result is :timeout {
-    timeout is some(limit)
-      and any Clock.monotonic() returned start {
-        any Clock.monotonic() returned end { end - start >= limit }
-      }
-  }
-
-  started = Clock.monotonic()
-  loop {
-    if Board.deliver() is some(line) { return :line(line) }
-
-    outcome =
-      tasks.limit_waits(time_left(started, timeout) else forever, () => Board.sleep_until_ready())
-
-    // Nobody would get a line that was taken after a cancel, even if the sleep ended well.
-    if tasks.is_canceled() or outcome is :malformed { fail NoAnswer {} }
-
-    // The clock decides, since a waiter that was woken in time may only get to run too late.
-    if time_left(started, timeout) is some(left) and left <= 0s { return :timeout }
-  }
-}
-
-fn time_left(started: MonotonicTime, timeout: Duration?) -> Duration? {
-  (try timeout) - (Clock.monotonic() - started)
 }

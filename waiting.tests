@@ -1,5 +1,5 @@
 import tasks
-import ../interrupts { Board, Controller, Wake, wait }
+import ./interrupts { Controller }
 
 // The tests' devices and waiters share one controller, as a harness's do.
 shared port Lines = Controller { raise, mask, unmask, acknowledge, deliver, has_ready_line }
