@@ -1,0 +1,8 @@
+[package]
+name = "interrupts"
+description = "A simulated interrupt controller that a driver can sleep on"
+version = "0.1.0"
+edition = "2021"
+
+[dependencies]
+stet_interrupts = { path = "../../dist/interrupts" }

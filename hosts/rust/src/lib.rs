@@ -1,0 +1,79 @@
+//! A simulated interrupt controller, which a test harness's devices and drivers share.
+//!
+//! The rules are in the generated crates. This one adds the lock that lets them be shared.
+#![forbid(unsafe_code)]
+
+use std::sync::{Arc, Mutex, MutexGuard, PoisonError};
+
+use stet_interrupts::stet::Error;
+pub use stet_interrupts::{stet::CallError, Acknowledgment, NoSuchLine};
+
+/// The library is proved not to panic, so a call only stops for want of stack, memory or threads.
+const STOPPED: &str = "a call of the interrupt controller was stopped";
+
+/// An interrupt controller. Clones refer to the same one, and can be used from any thread.
+///
+/// In the pending word and the mask word, bit n stands for line n.
+#[derive(Clone, Debug)]
+pub struct Controller(Arc<Mutex<State>>);
+
+#[derive(Debug)]
+struct State {
+    lines: stet_interrupts::Controller,
+}
+
+impl Controller {
+    /// Makes a controller with 1 to 64 lines, numbered from 0. None is pending or masked.
+    pub fn new(line_count: u8) -> Result<Self, CallError> {
+        let lines = stet_interrupts::Controller::new(line_count)?;
+        Ok(Self(Arc::new(Mutex::new(State { lines }))))
+    }
+
+    /// Makes a line pending, even if it's masked.
+    pub fn raise(&self, line: u8) -> Result<(), NoSuchLine> {
+        self.change(|lines| lines.raise(line)).map_err(refusal)
+    }
+
+    /// Masks one line, which stays pending if it was.
+    pub fn mask(&self, line: u8) -> Result<(), NoSuchLine> {
+        self.change(|lines| lines.mask(line)).map_err(refusal)
+    }
+
+    /// Unmasks one line.
+    pub fn unmask(&self, line: u8) -> Result<(), NoSuchLine> {
+        self.change(|lines| lines.unmask(line)).map_err(refusal)
+    }
+
+    /// Replaces the mask word. A bit that's set masks its line.
+    pub fn set_mask(&self, word: u64) {
+        self.change(|lines| lines.set_mask(word)).expect(STOPPED)
+    }
+
+    /// Clears a line's pending bit, and says whether that discarded a raise that no wait returned.
+    pub fn acknowledge(&self, line: u8) -> Result<Acknowledgment, NoSuchLine> {
+        self.change(|lines| lines.acknowledge(line)).map_err(refusal)
+    }
+
+    /// Returns the pending word, which includes masked lines.
+    pub fn pending_word(&self) -> u64 {
+        self.lock().lines.pending_word().expect(STOPPED)
+    }
+
+    /// Returns the mask word.
+    pub fn mask_word(&self) -> u64 {
+        self.lock().lines.mask_word().expect(STOPPED)
+    }
+
+    fn change<T>(&self, edit: impl FnOnce(&mut stet_interrupts::Controller) -> T) -> T {
+        edit(&mut self.lock().lines)
+    }
+
+    fn lock(&self) -> MutexGuard<'_, State> {
+        // No panic leaves the state half changed, and a second one would hide the first.
+        self.0.lock().unwrap_or_else(PoisonError::into_inner)
+    }
+}
+
+fn refusal(error: Error<NoSuchLine>) -> NoSuchLine {
+    error.failed_or_else(|stop| panic!("{STOPPED}: {stop}"))
+}
