@@ -4,5 +4,6 @@ set -eu
 
 # Only in a release does the generated Rust keep off the heap.
 stet release --lib rust interrupts.stet -o dist/interrupts
+stet release --lib rust waiting.stet -o dist/waiting
 
 cargo test --offline --quiet --manifest-path hosts/rust/Cargo.toml

@@ -6,3 +6,4 @@ edition = "2021"
 
 [dependencies]
 stet_interrupts = { path = "../../dist/interrupts" }
+stet_waiting = { path = "../../dist/waiting" }

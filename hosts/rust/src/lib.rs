@@ -1,12 +1,17 @@
 //! A simulated interrupt controller, which a test harness's devices and drivers share.
 //!
-//! The rules are in the generated crates. This one adds the lock that lets them be shared.
+//! The rules are in the generated crates. This one adds what they can't hold: a lock, and the
+//! wakers of the tasks that are waiting.
 #![forbid(unsafe_code)]
 
+mod waiter;
+
 use std::sync::{Arc, Mutex, MutexGuard, PoisonError};
+use std::{collections::BTreeMap, task::Waker, time::Instant};
 
 use stet_interrupts::stet::Error;
 pub use stet_interrupts::{stet::CallError, Acknowledgment, NoSuchLine};
+pub use stet_waiting::{stet::block_on, Wake};
 
 /// The library is proved not to panic, so a call only stops for want of stack, memory or threads.
 const STOPPED: &str = "a call of the interrupt controller was stopped";
@@ -20,13 +25,22 @@ pub struct Controller(Arc<Mutex<State>>);
 #[derive(Debug)]
 struct State {
     lines: stet_interrupts::Controller,
+    /// The task of each wait that's under way, by a number that the wait is given.
+    waiters: BTreeMap<u64, Waker>,
+    next_waiter: u64,
+}
+
+impl State {
+    fn has_ready_line(&self) -> bool {
+        self.lines.has_ready_line().expect(STOPPED)
+    }
 }
 
 impl Controller {
     /// Makes a controller with 1 to 64 lines, numbered from 0. None is pending or masked.
     pub fn new(line_count: u8) -> Result<Self, CallError> {
         let lines = stet_interrupts::Controller::new(line_count)?;
-        Ok(Self(Arc::new(Mutex::new(State { lines }))))
+        Ok(Self(Arc::new(Mutex::new(State { lines, waiters: BTreeMap::new(), next_waiter: 0 }))))
     }
 
     /// Makes a line pending, even if it's masked.
@@ -64,8 +78,30 @@ impl Controller {
         self.lock().lines.mask_word().expect(STOPPED)
     }
 
+    /// Sleeps until a line is pending, unmasked and not delivered since it was raised, and returns
+    /// the lowest such line. Dropping the future takes no line.
+    pub async fn wait(&self) -> u8 {
+        match waiter::wait(self, None).await {
+            Wake::Line(line) => line,
+            Wake::Timeout => unreachable!("a wait with no deadline timed out"),
+        }
+    }
+
+    /// Like [`wait`](Self::wait), but gives up once `deadline` passes. A line that's ready at the
+    /// start is returned whatever the deadline, so one in the past makes this a poll.
+    pub async fn wait_until(&self, deadline: Instant) -> Wake {
+        waiter::wait(self, Some(deadline)).await
+    }
+
     fn change<T>(&self, edit: impl FnOnce(&mut stet_interrupts::Controller) -> T) -> T {
-        edit(&mut self.lock().lines)
+        let mut state = self.lock();
+        let result = edit(&mut state.lines);
+        if state.has_ready_line() {
+            // Wake them all, since any one may time out or be dropped before it takes the line.
+            // They're woken by reference, since dropping a waker may free memory.
+            state.waiters.values().for_each(Waker::wake_by_ref);
+        }
+        result
     }
 
     fn lock(&self) -> MutexGuard<'_, State> {

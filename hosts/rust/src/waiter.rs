@@ -1,0 +1,97 @@
+//! Runs the generated `wait` against a shared controller.
+
+use std::future::{poll_fn, Future};
+use std::pin::pin;
+use std::sync::Mutex;
+use std::task::{Poll, Waker};
+use std::time::Instant;
+
+use stet_waiting::stet::{BoxError, Micros};
+use stet_waiting::{Board, Wake};
+
+use crate::{Controller, STOPPED};
+
+/// The longest timeout that the generated `wait` takes, which is about 36,000 years.
+const MAX_MICROS: i64 = 1 << 60;
+
+pub(crate) async fn wait(controller: &Controller, deadline: Option<Instant>) -> Wake {
+    let waiter = Waiter::new(controller);
+    let mut call = pin!(stet_waiting::wait(deadline.and_then(time_left), &waiter));
+    poll_fn(|context| {
+        // This comes first, so that any change that the call doesn't see wakes the task again.
+        waiter.register(context.waker());
+        waiter.end_sleep_if_ready();
+        call.as_mut().poll(context)
+    })
+    .await
+    .expect(STOPPED)
+}
+
+/// Returns `None` for a deadline that's too far off ever to pass.
+fn time_left(deadline: Instant) -> Option<Micros> {
+    let left = deadline.saturating_duration_since(Instant::now());
+    // This and the library's clock each drop part of a microsecond, and a timeout mustn't be early.
+    let micros = if left.is_zero() { 0 } else { left.as_micros() + 2 };
+    i64::try_from(micros).ok().filter(|&micros| micros <= MAX_MICROS).map(Micros)
+}
+
+/// One wait's view of the controller.
+struct Waiter<'a> {
+    controller: &'a Controller,
+    id: u64,
+    /// The waker of `sleep_until_ready`. It belongs to the generated crate, and waking it
+    /// allocates. So a device only wakes the task, and the task wakes this.
+    sleep: Mutex<Option<Waker>>,
+}
+
+impl<'a> Waiter<'a> {
+    fn new(controller: &'a Controller) -> Self {
+        let mut state = controller.lock();
+        state.next_waiter += 1;
+        Self { controller, id: state.next_waiter, sleep: Mutex::new(None) }
+    }
+
+    fn register(&self, task: &Waker) {
+        // A waker is dropped outside the lock, since it may own a task that has a wait of its own.
+        let _replaced = self.controller.lock().waiters.insert(self.id, task.clone());
+    }
+
+    fn end_sleep_if_ready(&self) {
+        if self.is_ready() {
+            if let Some(sleep) = self.replace_sleep(None) {
+                sleep.wake();
+            }
+        }
+    }
+
+    fn is_ready(&self) -> bool {
+        self.controller.lock().has_ready_line()
+    }
+
+    fn replace_sleep(&self, waker: Option<Waker>) -> Option<Waker> {
+        std::mem::replace(&mut self.sleep.lock().expect("nothing panics under this lock"), waker)
+    }
+}
+
+impl Drop for Waiter<'_> {
+    fn drop(&mut self) {
+        // As in `register`, the waker outlives the lock.
+        let _removed = self.controller.lock().waiters.remove(&self.id);
+    }
+}
+
+impl Board for Waiter<'_> {
+    fn deliver(&self) -> Result<Option<u8>, BoxError> {
+        Ok(self.controller.lock().lines.deliver()?)
+    }
+
+    fn sleep_until_ready(&self) -> impl Future<Output = Result<(), BoxError>> {
+        poll_fn(|context| {
+            if self.is_ready() {
+                return Poll::Ready(Ok(()));
+            }
+            self.replace_sleep(Some(context.waker().clone()));
+            Poll::Pending
+        })
+    }
+}

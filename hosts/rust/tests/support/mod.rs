@@ -1,0 +1,43 @@
+use std::future::Future;
+use std::pin::Pin;
+use std::sync::atomic::{AtomicBool, Ordering::SeqCst};
+use std::sync::Arc;
+use std::task::{Context, Poll, Wake, Waker};
+
+/// A future that a test runs by hand, so that it can act between any two polls.
+pub struct Task<'a, T> {
+    future: Pin<Box<dyn Future<Output = T> + Send + 'a>>,
+    pub woken: Arc<Flag>,
+}
+
+#[derive(Default)]
+pub struct Flag(AtomicBool);
+
+impl Wake for Flag {
+    fn wake(self: Arc<Self>) {
+        self.0.store(true, SeqCst);
+    }
+}
+
+impl<'a, T> Task<'a, T> {
+    pub fn new(future: impl Future<Output = T> + Send + 'a) -> Self {
+        Self { future: Box::pin(future), woken: Arc::default() }
+    }
+
+    /// Starts a future, and expects it to go to sleep.
+    pub fn asleep(future: impl Future<Output = T> + Send + 'a) -> Self {
+        let mut task = Self::new(future);
+        assert!(task.poll().is_pending());
+        assert!(!task.is_woken());
+        task
+    }
+
+    pub fn is_woken(&self) -> bool {
+        self.woken.0.load(SeqCst)
+    }
+
+    pub fn poll(&mut self) -> Poll<T> {
+        self.woken.0.store(false, SeqCst);
+        self.future.as_mut().poll(&mut Context::from_waker(&Waker::from(self.woken.clone())))
+    }
+}
