@@ -1,0 +1,73 @@
+//! The proofs stop at the Stet code, so this counts heap calls on the whole path from Rust.
+//!
+//! It stands in for C's allocator, which both Rust and the generated crates call. They only
+//! support glibc.
+
+mod support;
+
+use std::cell::Cell;
+use std::ffi::c_void;
+use std::hint::black_box;
+use std::thread;
+
+use interrupts::Controller;
+use support::Task;
+
+thread_local! {
+    static HEAP_CALLS: Cell<usize> = const { Cell::new(0) };
+}
+
+macro_rules! count_calls {
+    ($name:ident, $real:ident, ($($argument:ident: $type:ty),*) -> $result:ty) => {
+        #[no_mangle]
+        unsafe extern "C" fn $name($($argument: $type),*) -> $result {
+            extern "C" {
+                fn $real($($argument: $type),*) -> $result;
+            }
+            HEAP_CALLS.set(HEAP_CALLS.get() + 1);
+            $real($($argument),*)
+        }
+    };
+}
+
+count_calls!(malloc, __libc_malloc, (size: usize) -> *mut c_void);
+count_calls!(calloc, __libc_calloc, (count: usize, size: usize) -> *mut c_void);
+count_calls!(realloc, __libc_realloc, (block: *mut c_void, size: usize) -> *mut c_void);
+count_calls!(free, __libc_free, (block: *mut c_void) -> ());
+
+/// Counts on a new thread, since a thread's first call is the likeliest to allocate.
+fn heap_calls(work: impl FnOnce() + Send) -> usize {
+    thread::scope(|scope| {
+        let counted = scope.spawn(|| {
+            let before = HEAP_CALLS.get();
+            work();
+            HEAP_CALLS.get() - before
+        });
+        counted.join().unwrap()
+    })
+}
+
+#[test]
+fn the_count_sees_the_heap() {
+    assert_eq!(heap_calls(|| drop(black_box(Box::new(1)))), 2);
+}
+
+#[test]
+fn raising_masking_and_acknowledging_keep_off_the_heap() {
+    for waiter_count in [0, 1, 100] {
+        let controller = Controller::new(64).unwrap();
+        let tasks: Vec<_> = (0..waiter_count).map(|_| Task::asleep(controller.wait())).collect();
+        let calls = heap_calls(|| {
+            // This includes the lines that are refused.
+            for line in 0..=u8::MAX {
+                assert_eq!(controller.raise(line).is_ok(), line < 64);
+                assert_eq!(controller.mask(line).is_ok(), line < 64);
+                assert_eq!(controller.unmask(line).is_ok(), line < 64);
+                controller.set_mask(line.into());
+                assert_eq!(controller.acknowledge(line).is_ok(), line < 64);
+            }
+        });
+        assert_eq!(calls, 0, "with {waiter_count} waiters");
+        assert!(tasks.iter().all(Task::is_woken));
+    }
+}
