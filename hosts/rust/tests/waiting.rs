@@ -2,7 +2,7 @@ mod support;
 
 use std::sync::Arc;
 use std::task::Poll::{Pending, Ready};
-use std::thread::sleep;
+use std::thread::{self, sleep};
 use std::time::{Duration, Instant};
 
 use interrupts::{block_on, Acknowledgment, Controller, Wake};
@@ -75,13 +75,14 @@ fn a_dropped_wait_leaves_its_line_for_another_and_lets_go_of_its_waker() {
 }
 
 #[test]
-fn a_wait_that_moves_to_another_task_wakes_that_one() {
+fn a_wait_that_moves_to_another_task_and_thread_ends_there() {
     let controller = Controller::new(8).unwrap();
     let mut task = Task::asleep(controller.wait());
     task.woken = Arc::default();
     assert_eq!(task.poll(), Pending);
     controller.raise(3).unwrap();
     assert!(task.is_woken());
+    assert_eq!(thread::scope(|scope| scope.spawn(|| task.poll()).join().unwrap()), Ready(3));
 }
 
 #[test]
