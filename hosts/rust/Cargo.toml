@@ -7,3 +7,7 @@ edition = "2021"
 [dependencies]
 stet_interrupts = { path = "../../dist/interrupts" }
 stet_waiting = { path = "../../dist/waiting" }
+
+[[example]]
+name = "uart"
+test = true
