@@ -30,3 +30,8 @@
 - A line that's raised again after its delivery is delivered again, acknowledged or not.
 - Any line can be acknowledged, even one that's masked, undelivered or not pending.
 - Mask bits past the last line are kept and read back, but have no effect.
+- Several waits may be under way at once. Which of them gets a line isn't fixed.
+- A wait begins when its future is first polled.
+- A timeout may come about a millisecond after its deadline. A deadline more than about 36,000
+  years off never passes.
+- A call panics in Rust if the machine has no stack, memory or thread left for it.

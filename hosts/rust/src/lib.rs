@@ -113,3 +113,8 @@ impl Controller {
 fn refusal(error: Error<NoSuchLine>) -> NoSuchLine {
     error.failed_or_else(|stop| panic!("{STOPPED}: {stop}"))
 }
+
+/// Runs the README's example as a test.
+#[cfg(doctest)]
+#[doc = include_str!("../../../README.md")]
+struct Readme;
