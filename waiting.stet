@@ -31,6 +31,10 @@ pub type Wake =
 // Sleeps until a line is ready, and returns it, unless `timeout` passes first. A line that's ready
 // at the start is returned whatever the timeout. If it's canceled, it fails and takes no line.
 export fn wait(timeout: Duration?) waits -> Wake fails NoAnswer {
+  // **Never gives up.** Rust would turn a failure into a panic. But it only cancels a wait that it
+  // has dropped, and its sleep has no answer to get wrong.
+  claim fails == (is_canceled() returned true or Board.sleep_until_ready() returned :malformed)
+
   // **Never lost.** A line that it takes is the line that it returns, so it takes at most one.
   claim every Board.deliver() returned taken {
     if taken is some(line) { succeeds and result == :line(line) }
@@ -66,12 +70,15 @@ export fn wait(timeout: Duration?) waits -> Wake fails NoAnswer {
       tasks.limit_waits(time_left(started, timeout) else forever, () => Board.sleep_until_ready())
 
     // Nobody would get a line that was taken after a cancel, even if the sleep ended well.
-    if tasks.is_canceled() or outcome is :malformed { fail NoAnswer {} }
+    if is_canceled() or outcome is :malformed { fail NoAnswer {} }
 
     // The clock decides, since a waiter that was woken in time may only get to run too late.
     if time_left(started, timeout) is some(left) and left <= 0s { return :timeout }
   }
 }
+
+// A claim can ask about calls of this, but not about those of a function in `tasks`.
+fn is_canceled() -> Bool { tasks.is_canceled() }
 
 fn time_left(started: MonotonicTime, timeout: Duration?) -> Duration? {
   (try timeout) - (Clock.monotonic() - started)
