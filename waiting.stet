@@ -21,6 +21,10 @@ pub port Board {
 claim never uses Board.deliver except [wait]
 claim never uses Board.sleep_until_ready except [wait]
 
+// A limit of `forever`, which is about 31 years, or more is no limit. So a longer wait sleeps in
+// stages.
+const longest_sleep = forever / 2
+
 // How a wait ended.
 pub type Wake =
   // The line to service, and to acknowledge.
@@ -66,8 +70,8 @@ export fn wait(timeout: Duration?) waits -> Wake fails NoAnswer {
   loop {
     if Board.deliver() is some(line) { return :line(line) }
 
-    outcome =
-      tasks.limit_waits(time_left(started, timeout) else forever, () => Board.sleep_until_ready())
+    limit = time_left(started, timeout).map(left => min(left, longest_sleep)) else forever
+    outcome = tasks.limit_waits(limit, () => Board.sleep_until_ready())
 
     // Nobody would get a line that was taken after a cancel, even if the sleep ended well.
     if is_canceled() or outcome is :malformed { fail NoAnswer {} }

@@ -1,3 +1,4 @@
+import sim
 import tasks
 import ./interrupts { Controller }
 
@@ -56,6 +57,29 @@ test "a wait sleeps once, until a line is raised" {
   (waited, _) = tasks.all(() => timed_wait(timeout), () => raise_after(1h, 3))
   expect waited == (:line(3), 1h)
   expect Board.sleep_until_ready.calls.size == 1
+}
+
+// Timers tick once a millisecond. These two go up to about 70 years, since simulated time ends
+// before twice that.
+test "a wait of any length times out on the first tick after its deadline" {
+  sim.set_max_delay(0ms)
+  timeout = 1us * (1 << each(0..=51))
+  expect timed_wait(timeout) == (:timeout, timeout.round_up(1ms))
+  expect Board.sleep_until_ready.calls.size == timeout.round_up(longest_sleep) / longest_sleep
+}
+
+test "a wait of any length gets a line that's raised on the last tick before its deadline" {
+  sim.set_max_delay(0ms)
+  quarter = 1ms * (1 << each(0..=39))
+  (waited, _) = tasks.all(
+    () => timed_wait(quarter * 4),
+    () => {
+      // One sleep can't be as long as the longest wait.
+      for _ in 0..3 { _ = tasks.sleep(quarter) }
+      raise_after(quarter - 1ms, 3)
+    },
+  )
+  expect waited == (:line(3), quarter * 4 - 1ms)
 }
 
 test "a masked line wakes nobody until it's unmasked, and then wakes once" {
