@@ -5,6 +5,7 @@
 
 must not panic
 
+import cost
 import tasks
 
 // The controller that a wait watches. A call keeps its handles while it waits, so a wait that took
@@ -66,12 +67,42 @@ export fn wait(timeout: Duration?) waits -> Wake fails NoAnswer {
       }
   }
 
+  // **Never late.** A sleep lasts no longer than the time that's left, and nothing else waits.
+  claim before sleep_at_most(limit) {
+    if timeout is some(whole) { limit <= whole - elapsed() and limit < forever }
+  }
+
+  claim never uses Board.sleep_until_ready except [sleep_at_most]
+  claim never uses tasks except [sleep_at_most, tasks.is_canceled]
+  claim never uses Timer except [sleep_at_most]
+
+  // Its time runs from before it first looks for a line. After a sleep, it only looks again once it
+  // has seen that it isn't canceled, and that it still has time.
+  claim before Board.deliver() { Clock.monotonic() called }
+  claim before Board.deliver() {
+    after Board.sleep_until_ready() returned _ {
+      is_canceled() returned false and (timeout is none or Clock.monotonic() called)
+    }
+  }
+
+  claim before Board.deliver() {
+    if Board.sleep_until_ready() called and timeout is some(whole) { elapsed() < whole }
+  }
+
+  // **Never spins.** Looking and sleeping take turns, and it asks to sleep for all the time that's
+  // left, or else for at least a year.
+  claim before Board.deliver() { looks() == sleeps() }
+  claim before Board.sleep_until_ready() { looks() == sleeps() + 1 }
+  claim before sleep_at_most(limit) {
+    limit >= 24h * 366 or timeout is some(whole) and limit == whole - elapsed()
+  }
+
   started = Clock.monotonic()
   loop {
     if Board.deliver() is some(line) { return :line(line) }
 
     limit = time_left(started, timeout).map(left => min(left, longest_sleep)) else forever
-    outcome = tasks.limit_waits(limit, () => Board.sleep_until_ready())
+    outcome = sleep_at_most(limit)
 
     // Nobody would get a line that was taken after a cancel, even if the sleep ended well.
     if is_canceled() or outcome is :malformed { fail NoAnswer {} }
@@ -79,6 +110,29 @@ export fn wait(timeout: Duration?) waits -> Wake fails NoAnswer {
     // The clock decides, since a waiter that was woken in time may only get to run too late.
     if time_left(started, timeout) is some(left) and left <= 0s { return :timeout }
   }
+}
+
+spec fn looks() -> Int { Board.deliver.calls.size }
+
+spec fn sleeps() -> Int { Board.sleep_until_ready.calls.size }
+
+// The time from the first reading of the clock to the latest.
+spec fn elapsed() -> Duration {
+  times = Clock.monotonic.calls
+  if times.first()?.result is some(first) and times.last()?.result is some(latest) {
+    latest - first
+  } else {
+    0s
+  }
+}
+
+fn sleep_at_most(limit: Duration) -> Board.sleep_until_ready {
+  claim cost.wait_time() <= max(limit, 0s)
+
+  // In here, running out of time would look like a cancel.
+  claim is_canceled() never called
+
+  tasks.limit_waits(limit, () => Board.sleep_until_ready())
 }
 
 // A claim can ask about calls of this, but not about those of a function in `tasks`.
