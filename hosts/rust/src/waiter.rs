@@ -95,3 +95,10 @@ impl Board for Waiter<'_> {
         })
     }
 }
+
+/// No clock that the library accepts goes this far, so tests/deadlines.rs can't wait it out.
+#[test]
+fn a_deadline_36_000_years_off_is_still_a_deadline() {
+    let years = std::time::Duration::from_secs(36_000 * 365 * 24 * 3600);
+    assert!(time_left(Instant::now() + years).is_some());
+}

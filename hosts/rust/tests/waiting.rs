@@ -95,6 +95,17 @@ fn a_timeout_is_never_early() {
     }
 }
 
+/// A busy machine can make any one timeout late, but not all of them.
+#[test]
+fn a_timeout_comes_promptly_in_real_time() {
+    let controller = Controller::new(8).unwrap();
+    assert!((0..200).any(|_| {
+        let deadline = Instant::now() + Duration::from_millis(20);
+        assert_eq!(block_on(controller.wait_until(deadline)), Wake::Timeout);
+        deadline.elapsed() < Duration::from_millis(3)
+    }));
+}
+
 #[test]
 fn a_line_raised_after_the_deadline_is_left_for_the_next_wait() {
     let controller = Controller::new(8).unwrap();
@@ -109,7 +120,8 @@ fn a_line_raised_after_the_deadline_is_left_for_the_next_wait() {
 #[test]
 fn a_distant_deadline_is_as_good_as_none() {
     let controller = Controller::new(8).unwrap();
-    for left in [Duration::from_micros((1 << 60) - 2), Duration::from_secs(1 << 60)] {
+    let longest = Duration::from_micros((1 << 60) - 2);
+    for left in [longest, longest + Duration::from_secs(3600), Duration::from_secs(1 << 60)] {
         let mut task = Task::asleep(controller.wait_until(Instant::now() + left));
         sleep(Duration::from_millis(20));
         assert!(!task.is_woken());

@@ -1,0 +1,145 @@
+//! Deadlines, on a clock that only moves when a test moves it, so that each test is exact.
+//!
+//! It stands in for C's `clock_gettime`, which both Rust and the generated crate call. Timed waits
+//! on channels and locks don't work under it, so these tests have a program to themselves. The test
+//! runner reads it too, and will report that they took years.
+
+mod support;
+
+use std::ffi::c_int;
+use std::sync::atomic::{AtomicU64, Ordering::SeqCst};
+use std::sync::{Mutex, MutexGuard, PoisonError};
+use std::task::Poll::{Pending, Ready};
+use std::thread::sleep;
+use std::time::{Duration, Instant};
+
+use interrupts::{Controller, Wake};
+use support::Task;
+
+const NANOSECOND: Duration = Duration::from_nanos(1);
+
+/// A waiter that runs this long after its deadline has to time out.
+const ROUNDING: Duration = Duration::from_micros(2);
+
+/// A sleeping waiter has to be woken by this long after its deadline.
+const TICK: Duration = Duration::from_millis(1).saturating_add(ROUNDING);
+
+/// This starts a year after boot, since the test runner spins while it's behind the real clock.
+static NOW_IN_NANOS: AtomicU64 = AtomicU64::new(1 << 55);
+
+#[no_mangle]
+extern "C" fn clock_gettime(_clock: c_int, time: &mut [u64; 2]) -> c_int {
+    let now = NOW_IN_NANOS.load(SeqCst);
+    *time = [now / 1_000_000_000, now % 1_000_000_000];
+    0
+}
+
+/// The right to move the clock, which one test has at a time.
+struct Clock {
+    _turn: MutexGuard<'static, ()>,
+}
+
+impl Clock {
+    /// Starts this many nanoseconds into a millisecond, since rounding depends on that.
+    fn starting_at(nanos: u64) -> Self {
+        static TURN: Mutex<()> = Mutex::new(());
+        let _turn = TURN.lock().unwrap_or_else(PoisonError::into_inner);
+        NOW_IN_NANOS.store(NOW_IN_NANOS.load(SeqCst).next_multiple_of(1_000_000) + nanos, SeqCst);
+        Self { _turn }
+    }
+
+    fn move_to(&self, time: Instant) {
+        let step = time.checked_duration_since(Instant::now()).expect("time only moves on");
+        NOW_IN_NANOS.fetch_add(step.as_nanos().try_into().unwrap(), SeqCst);
+    }
+}
+
+/// The library's timer thread sleeps in real time, and looks at the clock at least every 200 ms.
+fn is_woken_soon<T>(task: &Task<T>) -> bool {
+    (0..30_000).any(|_| {
+        sleep(Duration::from_millis(1));
+        task.is_woken()
+    })
+}
+
+/// Tries each way that a wait's start and its length can fall within a microsecond.
+fn for_each_rounding(test: impl Fn(&Clock, &Controller, Instant)) {
+    for start in [0, 1, 500, 999, 999_000, 999_999] {
+        for length in [1, 500, 999, 1000, 1001, 1999, 999_999, 1_000_000, 20_000_999] {
+            println!("a wait of {length} ns that starts at {start} ns");
+            let clock = Clock::starting_at(start);
+            test(&clock, &Controller::new(8).unwrap(), Instant::now() + NANOSECOND * length);
+        }
+    }
+}
+
+#[test]
+fn a_deadline_that_has_come_makes_a_poll() {
+    let _clock = Clock::starting_at(0);
+    let controller = Controller::new(8).unwrap();
+    for ago in [Duration::ZERO, NANOSECOND, Duration::from_secs(1 << 50)] {
+        let deadline = Instant::now() - ago;
+        assert_eq!(Task::new(controller.wait_until(deadline)).poll(), Ready(Wake::Timeout));
+        controller.raise(3).unwrap();
+        assert_eq!(Task::new(controller.wait_until(deadline)).poll(), Ready(Wake::Line(3)));
+    }
+}
+
+#[test]
+fn a_waiter_that_runs_a_nanosecond_before_its_deadline_gets_its_line() {
+    for_each_rounding(|clock, controller, deadline| {
+        let mut task = Task::asleep(controller.wait_until(deadline));
+        clock.move_to(deadline - NANOSECOND);
+        controller.raise(3).unwrap();
+        assert_eq!(task.poll(), Ready(Wake::Line(3)));
+    });
+}
+
+#[test]
+fn a_waiter_that_runs_just_after_its_deadline_times_out_and_leaves_the_line() {
+    for_each_rounding(|clock, controller, deadline| {
+        let mut task = Task::asleep(controller.wait_until(deadline));
+        controller.raise(3).unwrap();
+        clock.move_to(deadline + ROUNDING);
+        assert_eq!(task.poll(), Ready(Wake::Timeout));
+        assert_eq!(Task::new(controller.wait()).poll(), Ready(3));
+    });
+}
+
+#[test]
+fn a_sleeper_is_woken_within_a_tick_of_its_deadline() {
+    for_each_rounding(|clock, controller, deadline| {
+        let mut task = Task::asleep(controller.wait_until(deadline));
+        clock.move_to(deadline + TICK);
+        assert!(is_woken_soon(&task));
+        assert_eq!(task.poll(), Ready(Wake::Timeout));
+    });
+}
+
+#[test]
+fn a_deadline_from_a_second_to_decades_off_passes_on_time() {
+    // The last is 32 years, which is more than one sleep can be. There's no room for much more: once
+    // the clock reads 2^50 us, or 35 years since boot, Stet's runtime wakes tasks for no reason.
+    for seconds in (0..=24).step_by(2).map(|power| 1 << power).chain([32 * 365 * 24 * 3600]) {
+        println!("a wait of {seconds} s");
+        let clock = Clock::starting_at(0);
+        let controller = Controller::new(8).unwrap();
+        let deadline = Instant::now() + Duration::from_secs(seconds);
+        let mut task = Task::asleep(controller.wait_until(deadline));
+        clock.move_to(deadline - TICK);
+        assert_eq!(task.poll(), Pending);
+        clock.move_to(deadline + TICK);
+        assert!(is_woken_soon(&task));
+        assert_eq!(task.poll(), Ready(Wake::Timeout));
+    }
+}
+
+#[test]
+fn a_wait_that_is_first_polled_late_keeps_its_deadline() {
+    let clock = Clock::starting_at(0);
+    let controller = Controller::new(8).unwrap();
+    let deadline = Instant::now() + Duration::from_secs(1);
+    let mut task = Task::new(controller.wait_until(deadline));
+    clock.move_to(deadline);
+    assert_eq!(task.poll(), Ready(Wake::Timeout));
+}
