@@ -52,8 +52,10 @@ impl<'a> Waiter<'a> {
     }
 
     fn register(&self, task: &Waker) {
-        // A waker is dropped outside the lock, since it may own a task that has a wait of its own.
-        let _replaced = self.controller.lock().waiters.insert(self.id, task.clone());
+        // A waker is cloned and dropped outside the lock, since that runs the executor's code. It
+        // may own a task that has a wait of its own.
+        let task = task.clone();
+        let _replaced = self.controller.lock().waiters.insert(self.id, task);
     }
 
     fn end_sleep_if_ready(&self) {

@@ -1,0 +1,144 @@
+//! Wakers that run a test's code as they're used, so that it can act in the middle of a call.
+
+mod support;
+
+use std::future::Future;
+use std::mem::ManuallyDrop;
+use std::pin::{pin, Pin};
+use std::sync::atomic::{AtomicBool, AtomicUsize, Ordering::SeqCst};
+use std::sync::{mpsc::channel, Arc, Mutex};
+use std::task::Poll::{Pending, Ready};
+use std::task::{Context, Poll, RawWaker, RawWakerVTable, Waker};
+use std::thread;
+use std::time::Duration;
+
+use interrupts::Controller;
+use support::Task;
+
+#[derive(Clone, Copy, PartialEq)]
+enum Use {
+    Clone,
+    Wake,
+    Drop,
+}
+
+/// Makes a waker that calls `hook` whenever it, or a clone of it, is used.
+fn waker_with<F: Fn(Use) + Send + Sync + 'static>(hook: F) -> Waker {
+    fn raw<F: Fn(Use)>(hook: Arc<F>) -> RawWaker {
+        let table = &const {
+            RawWakerVTable::new(
+                |data| raw(Arc::clone(&call::<F>(data, Use::Clone))),
+                |data| drop(ManuallyDrop::into_inner(call::<F>(data, Use::Wake))),
+                |data| _ = call::<F>(data, Use::Wake),
+                |data| drop(ManuallyDrop::into_inner(call::<F>(data, Use::Drop))),
+            )
+        };
+        RawWaker::new(Arc::into_raw(hook).cast(), table)
+    }
+
+    fn call<F: Fn(Use)>(data: *const (), how: Use) -> ManuallyDrop<Arc<F>> {
+        // SAFETY: `data` came from `raw`, and each waker gives up its count once.
+        let hook = ManuallyDrop::new(unsafe { Arc::from_raw(data.cast::<F>()) });
+        hook(how);
+        hook
+    }
+
+    // SAFETY: The table's functions keep RawWaker's contract, and the hook is Send and Sync.
+    unsafe { Waker::from_raw(raw(Arc::new(hook))) }
+}
+
+fn poll_with<F: Future + ?Sized>(future: Pin<&mut F>, waker: &Waker) -> Poll<F::Output> {
+    future.poll(&mut Context::from_waker(waker))
+}
+
+/// Turns a deadlock into a failure.
+fn without_deadlock(test: fn()) {
+    let (done, wait_for_done) = channel();
+    thread::spawn(move || {
+        test();
+        done.send(()).unwrap();
+    });
+    wait_for_done.recv_timeout(Duration::from_secs(30)).expect("it deadlocked or panicked");
+}
+
+/// Polls a wait with a new waker, and raises a line at that waker's `nth` clone or drop. Returns
+/// false if the poll didn't have that many.
+fn raise_during_a_poll(nth: usize, has_slept: bool) -> bool {
+    let controller = Controller::new(8).unwrap();
+    let mut wait = pin!(controller.wait());
+    if has_slept {
+        assert_eq!(poll_with(wait.as_mut(), &waker_with(|_| ())), Pending);
+    }
+
+    let (uses, is_woken) = (Arc::new(AtomicUsize::new(0)), Arc::new(AtomicBool::new(false)));
+    let waker = waker_with({
+        let (device, uses, is_woken) = (controller.clone(), uses.clone(), is_woken.clone());
+        move |how| {
+            if how == Use::Wake {
+                is_woken.store(true, SeqCst);
+            } else if uses.fetch_add(1, SeqCst) == nth {
+                device.raise(3).unwrap();
+            }
+        }
+    });
+    let mut answer = poll_with(wait.as_mut(), &waker);
+    if uses.load(SeqCst) <= nth {
+        return false;
+    }
+    if answer.is_pending() {
+        assert!(is_woken.load(SeqCst), "it slept through a raise at use {nth} of its waker");
+        answer = poll_with(wait, &waker);
+    }
+    assert_eq!(answer, Ready(3));
+    true
+}
+
+#[test]
+fn a_line_raised_in_the_middle_of_a_poll_is_not_slept_through() {
+    without_deadlock(|| {
+        for has_slept in [false, true] {
+            let points = (0..).take_while(|&nth| raise_during_a_poll(nth, has_slept)).count();
+            // One comes before the wait has looked for a line, and one as the library is called.
+            assert!(points >= 2);
+        }
+    });
+}
+
+#[test]
+fn a_waker_is_never_cloned_or_dropped_under_the_lock() {
+    without_deadlock(|| {
+        let controller = Controller::new(8).unwrap();
+        let reader = controller.clone();
+        let waker = waker_with(move |how| {
+            if how != Use::Wake {
+                reader.pending_word();
+            }
+        });
+        let (mut dropped, mut ended) = (Box::pin(controller.wait()), pin!(controller.wait()));
+        // The second round replaces the wakers of the first.
+        for _ in 0..2 {
+            assert_eq!(poll_with(dropped.as_mut(), &waker), Pending);
+            assert_eq!(poll_with(ended.as_mut(), &waker), Pending);
+        }
+        controller.raise(3).unwrap();
+        drop(dropped);
+        assert_eq!(poll_with(ended, &waker), Ready(3));
+    });
+}
+
+#[test]
+fn dropping_a_wait_may_drop_a_task_that_has_a_wait_of_its_own() {
+    without_deadlock(|| {
+        let controller = Controller::new(8).unwrap();
+        let driver = controller.clone();
+        let owned = Task::asleep(async move { driver.wait().await });
+        let owned_waker = owned.woken.clone();
+        let owned = Mutex::new(owned);
+
+        let mut wait = Box::pin(controller.wait());
+        assert_eq!(poll_with(wait.as_mut(), &waker_with(move |_| _ = &owned)), Pending);
+        assert!(Arc::strong_count(&owned_waker) > 1);
+        drop(wait);
+        assert_eq!(Arc::strong_count(&owned_waker), 1);
+    });
+}
