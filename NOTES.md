@@ -34,4 +34,6 @@
 - A wait begins when its future is first polled.
 - A timeout may come about a millisecond after its deadline. A deadline more than about 36,000
   years off never passes.
+- If a waker panics, the change still happens and the other waiters are still woken. The panic then
+  reaches whoever made the change, and the controller goes on working.
 - A call panics in Rust if the machine has no stack, memory or thread left for it.

@@ -6,6 +6,7 @@
 
 mod waiter;
 
+use std::panic::{catch_unwind, resume_unwind};
 use std::sync::{Arc, Mutex, MutexGuard, PoisonError};
 use std::{collections::BTreeMap, task::Waker, time::Instant};
 
@@ -33,6 +34,17 @@ struct State {
 impl State {
     fn has_ready_line(&self) -> bool {
         self.lines.has_ready_line().expect(STOPPED)
+    }
+
+    /// Wakes every waiter, since any one may time out or be dropped before it takes the line. If a
+    /// waker panics, the rest are still woken before the panic carries on.
+    fn wake_all(&self) {
+        let mut outcome = Ok(());
+        for waker in self.waiters.values() {
+            // They're woken by reference, since dropping a waker may free memory.
+            outcome = outcome.and(catch_unwind(|| waker.wake_by_ref()));
+        }
+        outcome.unwrap_or_else(|panic| resume_unwind(panic))
     }
 }
 
@@ -97,9 +109,7 @@ impl Controller {
         let mut state = self.lock();
         let result = edit(&mut state.lines);
         if state.has_ready_line() {
-            // Wake them all, since any one may time out or be dropped before it takes the line.
-            // They're woken by reference, since dropping a waker may free memory.
-            state.waiters.values().for_each(Waker::wake_by_ref);
+            state.wake_all();
         }
         result
     }

@@ -4,6 +4,7 @@ mod support;
 
 use std::future::Future;
 use std::mem::ManuallyDrop;
+use std::panic::catch_unwind;
 use std::pin::{pin, Pin};
 use std::sync::atomic::{AtomicBool, AtomicUsize, Ordering::SeqCst};
 use std::sync::{mpsc::channel, Arc, Mutex};
@@ -12,7 +13,7 @@ use std::task::{Context, Poll, RawWaker, RawWakerVTable, Waker};
 use std::thread;
 use std::time::Duration;
 
-use interrupts::Controller;
+use interrupts::{Acknowledgment, Controller};
 use support::Task;
 
 #[derive(Clone, Copy, PartialEq)]
@@ -141,4 +142,39 @@ fn dropping_a_wait_may_drop_a_task_that_has_a_wait_of_its_own() {
         drop(wait);
         assert_eq!(Arc::strong_count(&owned_waker), 1);
     });
+}
+
+fn broken_waker() -> Waker {
+    waker_with(|how| assert!(how != Use::Wake, "this waker is broken"))
+}
+
+#[test]
+fn the_controller_still_works_after_a_waker_panics_under_its_lock() {
+    let controller = Controller::new(8).unwrap();
+    let mut broken = Box::pin(controller.wait());
+    assert_eq!(poll_with(broken.as_mut(), &broken_waker()), Pending);
+    let panic = catch_unwind(|| controller.raise(3)).unwrap_err();
+    assert_eq!(panic.downcast_ref(), Some(&"this waker is broken"));
+    drop(broken);
+
+    assert_eq!(controller.pending_word(), 1 << 3);
+    assert_eq!(Task::new(controller.wait()).poll(), Ready(3));
+    assert_eq!(controller.acknowledge(3), Ok(Acknowledgment::Cleared));
+    let mut task = Task::asleep(controller.wait());
+    controller.raise(4).unwrap();
+    assert!(task.is_woken());
+    assert_eq!(task.poll(), Ready(4));
+}
+
+#[test]
+fn a_waker_that_panics_does_not_keep_other_waiters_asleep() {
+    let controller = Controller::new(8).unwrap();
+    let mut waiters = [(); 3].map(|()| {
+        let mut broken = Box::pin(controller.wait());
+        assert_eq!(poll_with(broken.as_mut(), &broken_waker()), Pending);
+        (broken, Task::asleep(controller.wait()))
+    });
+    assert!(catch_unwind(|| controller.raise(3)).is_err());
+    assert!(waiters.iter().all(|(_, task)| task.is_woken()));
+    assert_eq!(waiters[2].1.poll(), Ready(3));
 }
