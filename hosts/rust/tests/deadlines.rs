@@ -10,11 +10,10 @@ use std::ffi::c_int;
 use std::sync::atomic::{AtomicU64, Ordering::SeqCst};
 use std::sync::{Mutex, MutexGuard, PoisonError};
 use std::task::Poll::{Pending, Ready};
-use std::thread::sleep;
 use std::time::{Duration, Instant};
 
 use interrupts::{Controller, Wake};
-use support::Task;
+use support::{eventually, Task};
 
 const NANOSECOND: Duration = Duration::from_nanos(1);
 
@@ -56,10 +55,7 @@ impl Clock {
 
 /// The library's timer thread sleeps in real time, and looks at the clock at least every 200 ms.
 fn is_woken_soon<T>(task: &Task<T>) -> bool {
-    (0..30_000).any(|_| {
-        sleep(Duration::from_millis(1));
-        task.is_woken()
-    })
+    eventually(|| task.is_woken())
 }
 
 /// Tries each way that a wait's start and its length can fall within a microsecond.

@@ -8,10 +8,12 @@ mod support;
 use std::cell::Cell;
 use std::ffi::c_void;
 use std::hint::black_box;
+use std::task::Poll::Ready;
 use std::thread;
+use std::time::{Duration, Instant};
 
-use interrupts::Controller;
-use support::Task;
+use interrupts::{block_on, Acknowledgment, Controller, Wake};
+use support::{eventually, Task};
 
 thread_local! {
     static HEAP_CALLS: Cell<usize> = const { Cell::new(0) };
@@ -70,4 +72,39 @@ fn raising_masking_and_acknowledging_keep_off_the_heap() {
         assert_eq!(calls, 0, "with {waiter_count} waiters");
         assert!(tasks.iter().all(Task::is_woken));
     }
+}
+
+#[test]
+fn acknowledging_keeps_off_the_heap_whatever_it_finds() {
+    let controller = Controller::new(8).unwrap();
+    controller.raise(3).unwrap();
+    assert_eq!(Task::new(controller.wait()).poll(), Ready(3));
+    controller.raise(4).unwrap();
+    let calls = heap_calls(|| {
+        assert_eq!(controller.acknowledge(3), Ok(Acknowledgment::Cleared));
+        assert_eq!(controller.acknowledge(4), Ok(Acknowledgment::Discarded));
+        assert_eq!(controller.acknowledge(5), Ok(Acknowledgment::NotPending));
+    });
+    assert_eq!(calls, 0);
+}
+
+#[test]
+fn waking_a_driver_in_block_on_keeps_off_the_heap() {
+    const ROUNDS: usize = 100;
+    let controller = Controller::new(8).unwrap();
+    thread::scope(|scope| {
+        scope.spawn(|| {
+            for _ in 0..ROUNDS {
+                let deadline = Instant::now() + Duration::from_secs(30);
+                assert_eq!(block_on(controller.wait_until(deadline)), Wake::Line(3));
+                controller.acknowledge(3).unwrap();
+            }
+        });
+        for _ in 0..ROUNDS {
+            // This gives the driver time to go to sleep, which it does in most rounds.
+            thread::sleep(Duration::from_millis(1));
+            assert_eq!(heap_calls(|| controller.raise(3).unwrap()), 0);
+            assert!(eventually(|| controller.pending_word() == 0));
+        }
+    });
 }

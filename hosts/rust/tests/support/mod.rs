@@ -1,8 +1,21 @@
+// Each test program uses only some of this.
+#![allow(dead_code)]
+
 use std::future::Future;
 use std::pin::Pin;
 use std::sync::atomic::{AtomicBool, Ordering::SeqCst};
 use std::sync::Arc;
 use std::task::{Context, Poll, Wake, Waker};
+use std::thread::sleep;
+use std::time::Duration;
+
+/// Gives another thread about 30 seconds to make something true. It doesn't read the clock.
+pub fn eventually(is_true: impl Fn() -> bool) -> bool {
+    (0..30_000).any(|_| {
+        sleep(Duration::from_millis(1));
+        is_true()
+    })
+}
 
 /// A future that a test runs by hand, so that it can act between any two polls.
 pub struct Task<'a, T> {
