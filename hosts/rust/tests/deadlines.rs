@@ -6,6 +6,7 @@
 
 mod support;
 
+use std::cell::Cell;
 use std::ffi::c_int;
 use std::sync::atomic::{AtomicU64, Ordering::SeqCst};
 use std::sync::{Mutex, MutexGuard, PoisonError};
@@ -26,8 +27,17 @@ const TICK: Duration = Duration::from_millis(1).saturating_add(ROUNDING);
 /// This starts a year after boot, since the test runner spins while it's behind the real clock.
 static NOW_IN_NANOS: AtomicU64 = AtomicU64::new(1 << 55);
 
+thread_local! {
+    /// After this many more readings, the thread seems to be held up for a second.
+    static STALL_AFTER: Cell<Option<u32>> = const { Cell::new(None) };
+}
+
 #[no_mangle]
 extern "C" fn clock_gettime(_clock: c_int, time: &mut [u64; 2]) -> c_int {
+    if STALL_AFTER.get() == Some(0) {
+        NOW_IN_NANOS.fetch_add(1_000_000_000, SeqCst);
+    }
+    STALL_AFTER.set(STALL_AFTER.get().and_then(|left| left.checked_sub(1)));
     let now = NOW_IN_NANOS.load(SeqCst);
     *time = [now / 1_000_000_000, now % 1_000_000_000];
     0
@@ -138,4 +148,27 @@ fn a_wait_that_is_first_polled_late_keeps_its_deadline() {
     let mut task = Task::new(controller.wait_until(deadline));
     clock.move_to(deadline);
     assert_eq!(task.poll(), Ready(Wake::Timeout));
+}
+
+/// A stall can make the runtime yield, which gives the caller one more place to drop a wait.
+#[test]
+fn a_wait_that_stalls_and_is_then_dropped_loses_no_line() {
+    let _clock = Clock::starting_at(0);
+    for has_slept in [false, true] {
+        for readings in 0..20 {
+            let controller = Controller::new(8).unwrap();
+            let wait = controller.wait_until(Instant::now() + Duration::from_secs(60));
+            let mut task = if has_slept { Task::asleep(wait) } else { Task::new(wait) };
+            controller.raise(3).unwrap();
+            STALL_AFTER.set(Some(readings));
+            let mut answer = task.poll_once();
+            STALL_AFTER.set(None);
+            if answer.is_pending() {
+                assert!(task.is_woken());
+                drop(task);
+                answer = Task::new(controller.wait_until(Instant::now())).poll();
+            }
+            assert_eq!(answer, Ready(Wake::Line(3)), "with a stall after {readings} readings");
+        }
+    }
 }

@@ -13,7 +13,7 @@ use std::task::{Context, Poll, RawWaker, RawWakerVTable, Waker};
 use std::thread;
 use std::time::Duration;
 
-use interrupts::{Acknowledgment, Controller};
+use interrupts::{block_on, Acknowledgment, Controller};
 use support::Task;
 
 #[derive(Clone, Copy, PartialEq)]
@@ -82,15 +82,16 @@ fn raise_during_a_poll(nth: usize, has_slept: bool) -> bool {
             }
         }
     });
-    let mut answer = poll_with(wait.as_mut(), &waker);
+    let answer = poll_with(wait.as_mut(), &waker);
     if uses.load(SeqCst) <= nth {
         return false;
     }
     if answer.is_pending() {
         assert!(is_woken.load(SeqCst), "it slept through a raise at use {nth} of its waker");
-        answer = poll_with(wait, &waker);
+        assert_eq!(block_on(wait), 3);
+    } else {
+        assert_eq!(answer, Ready(3));
     }
-    assert_eq!(answer, Ready(3));
     true
 }
 
@@ -123,7 +124,7 @@ fn a_waker_is_never_cloned_or_dropped_under_the_lock() {
         }
         controller.raise(3).unwrap();
         drop(dropped);
-        assert_eq!(poll_with(ended, &waker), Ready(3));
+        assert_eq!(block_on(ended), 3);
     });
 }
 

@@ -49,7 +49,19 @@ impl<'a, T> Task<'a, T> {
         self.woken.0.load(SeqCst)
     }
 
+    /// Runs the future until it ends or sleeps. If the thread is held up in the middle of a poll,
+    /// Stet's runtime yields, and wakes the task to be polled again. Only a spin does so every time.
     pub fn poll(&mut self) -> Poll<T> {
+        for _ in 0..10 {
+            let answer = self.poll_once();
+            if answer.is_ready() || !self.is_woken() {
+                return answer;
+            }
+        }
+        panic!("the task keeps waking itself");
+    }
+
+    pub fn poll_once(&mut self) -> Poll<T> {
         self.woken.0.store(false, SeqCst);
         self.future.as_mut().poll(&mut Context::from_waker(&Waker::from(self.woken.clone())))
     }
