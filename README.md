@@ -78,19 +78,37 @@ Of the controller:
 - Raising, masking and acknowledging never allocate or free.
 
 Of the wait:
-- It asks the controller for a line before it sleeps, takes at most one, and returns the one it took.
+- It asks the controller for a line before each sleep, takes at most one, and returns the one it took.
 - It only times out if it was given a timeout and its clock has moved on that far, and then it has
   taken no line.
+- No sleep is allowed longer than the time that was left when it last read its clock. After a sleep
+  it reads the clock again, and takes no line if its time is up or it has been canceled.
+- It doesn't spin. It sleeps between any two looks for a line, and asks to sleep for all the time
+  that's left, or for at least a year.
+- It fails only if it's canceled, or if its sleep gives a broken answer.
 
-Neither can panic.
+The Stet code of both can't panic, unless memory runs out.
+
+## Where the proofs stop
+- The controller and the wait are proved apart. The Rust crate that joins them isn't proved.
+- The wait's proofs trust Stet's runtime for its clock, its timers and whether it's canceled. They
+  don't say that a sleep ends when a line becomes ready.
+- The Rust crate panics if a wait fails. It only cancels a wait that has been dropped, and its sleep
+  has no answer to get wrong, so that shouldn't happen. It also panics if the machine has no stack,
+  memory or thread left for a call, and passes on a panic in your waker.
 
 ## What's only tested
-The Rust crate that joins the two isn't proved, and nor is anything about when a sleep ends. So it's
-only tested:
-- that a sleeping waiter is woken by a raise or an unmask, and not by a masked line
-- that with many waiters and threads, each raise reaches exactly one
-- that a wait does time out at its `Instant`, and that a dropped wait takes no line
-- that the Rust side of raising, masking and acknowledging keeps off the heap too, even while waiters
-  sleep. What your executor's own waker does is up to it.
+- A sleeping waiter is woken by a raise or an unmask, even one in the middle of a poll, and isn't
+  woken while no line is ready. Random steps with four waiters are compared with a plain model.
+- With many waiters and threads, each raise reaches exactly one.
+- A wait keeps to its `Instant`. On a clock that the tests move, a waiter that runs 1 ns before its
+  deadline gets its line, one that runs 2 µs after it times out, and a sleeper is woken about a
+  millisecond after it. A deadline that has passed makes a poll. Deadlines up to 32 years off are
+  waited out on that clock, and up to 20 ms on the real one.
+- A dropped wait takes no line.
+- A waker may use the controller as it's cloned or dropped. One that panics stops neither the
+  controller nor the other waiters.
+- The Rust side of raising, masking and acknowledging keeps off the heap too, even while waiters
+  sleep in `block_on`. What another executor's waker does is up to it.
 
-The number of lines is checked when a controller is made.
+The number of lines is checked at run time, when a controller is made.
