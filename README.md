@@ -81,8 +81,8 @@ Of the wait:
 - It asks the controller for a line before each sleep, takes at most one, and returns the one it took.
 - It only times out if it was given a timeout and its clock has moved on that far, and then it has
   taken no line.
-- No sleep is allowed longer than the time that was left when it last read its clock. After a sleep
-  it reads the clock again, and takes no line if its time is up or it has been canceled.
+- It never asks for a longer sleep than the time that was left when it last read its clock. After a
+  sleep it takes no line until it has seen that it isn't canceled, and that it still has time.
 - It doesn't spin. It sleeps between any two looks for a line, and asks to sleep for all the time
   that's left, or for at least a year.
 - It fails only if it's canceled, or if its sleep gives a broken answer.
@@ -91,8 +91,8 @@ The Stet code of both can't panic, unless memory runs out.
 
 ## Where the proofs stop
 - The controller and the wait are proved apart. The Rust crate that joins them isn't proved.
-- The wait's proofs trust Stet's runtime for its clock, its timers and whether it's canceled. They
-  don't say that a sleep ends when a line becomes ready.
+- The wait's proofs trust Stet's runtime for its clock and for whether it's canceled. They stop at
+  the sleep that it asks for. That a sleep ends on time, or once a line is ready, is only tested.
 - The Rust crate panics if a wait fails. It only cancels a wait that has been dropped, and its sleep
   has no answer to get wrong, so that shouldn't happen. It also panics if the machine has no stack,
   memory or thread left for a call, and passes on a panic in your waker.

@@ -5,7 +5,6 @@
 
 must not panic
 
-import cost
 import tasks
 
 // The controller that a wait watches. A call keeps its handles while it waits, so a wait that took
@@ -67,7 +66,8 @@ export fn wait(timeout: Duration?) waits -> Wake fails NoAnswer {
       }
   }
 
-  // **Never late.** A sleep lasts no longer than the time that's left, and nothing else waits.
+  // **Never late.** It asks for no longer a sleep than the time that's left, and nothing else
+  // waits.
   claim before sleep_at_most(limit) {
     if timeout is some(whole) { limit <= whole - elapsed() and limit < forever }
   }
@@ -127,8 +127,6 @@ spec fn elapsed() -> Duration {
 }
 
 fn sleep_at_most(limit: Duration) -> Board.sleep_until_ready {
-  claim cost.wait_time() <= max(limit, 0s)
-
   // In here, running out of time would look like a cancel.
   claim is_canceled() never called
 
