@@ -172,3 +172,15 @@ fn a_wait_that_stalls_and_is_then_dropped_loses_no_line() {
         }
     }
 }
+
+#[test]
+fn a_wait_that_is_held_up_as_it_begins_keeps_its_deadline() {
+    let clock = Clock::starting_at(0);
+    let controller = Controller::new(8).unwrap();
+    let deadline = Instant::now() + Duration::from_secs(5);
+    STALL_AFTER.set(Some(1));
+    let mut task = Task::asleep(controller.wait_until(deadline));
+    clock.move_to(deadline + Duration::from_millis(500));
+    controller.raise(3).unwrap();
+    assert_eq!(task.poll(), Ready(Wake::Timeout));
+}
