@@ -184,3 +184,44 @@ fn a_wait_that_is_held_up_as_it_begins_keeps_its_deadline() {
     controller.raise(3).unwrap();
     assert_eq!(task.poll(), Ready(Wake::Timeout));
 }
+
+/// Holds a wait up at each reading of the clock in turn, in its first poll or in a later one.
+fn for_each_stall(test: impl Fn(&Clock, &Controller, Instant, Task<Wake>)) {
+    for has_slept in [false, true] {
+        for readings in 0.. {
+            println!("a stall after {readings} readings, having slept: {has_slept}");
+            let clock = Clock::starting_at(0);
+            let controller = Controller::new(8).unwrap();
+            let deadline = Instant::now() + Duration::from_secs(5);
+            let mut task = Task::new(controller.wait_until(deadline));
+            if has_slept {
+                assert_eq!(task.poll(), Pending);
+            }
+            STALL_AFTER.set(Some(readings));
+            assert_eq!(task.poll_once(), Pending);
+            if STALL_AFTER.take().is_some() {
+                assert!(readings > 0);
+                break;
+            }
+            test(&clock, &controller, deadline, task);
+        }
+    }
+}
+
+#[test]
+fn no_stall_makes_a_deadline_later() {
+    for_each_stall(|clock, controller, deadline, mut task| {
+        clock.move_to(deadline + ROUNDING);
+        controller.raise(3).unwrap();
+        assert_eq!(task.poll(), Ready(Wake::Timeout));
+    });
+}
+
+#[test]
+fn no_stall_makes_a_deadline_earlier() {
+    for_each_stall(|clock, controller, deadline, mut task| {
+        clock.move_to(deadline - NANOSECOND);
+        controller.raise(3).unwrap();
+        assert_eq!(task.poll(), Ready(Wake::Line(3)));
+    });
+}
