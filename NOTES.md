@@ -32,8 +32,7 @@
 - Mask bits past the last line are kept and read back, but have no effect.
 - Several waits may be under way at once. Which of them gets a line isn't fixed.
 - A wait begins when its future is first polled.
-- A timeout may come about a millisecond after its deadline. A deadline more than about 36,000
-  years off never passes.
+- A timeout may come about a millisecond after its deadline.
 - If a waker panics, the change still happens and the other waiters are still woken. The panic then
   reaches whoever made the change, and the controller goes on working.
 - A call panics in Rust if the machine has no stack, memory or thread left for it.

@@ -79,9 +79,8 @@ Of the controller:
 
 Of the wait:
 - It asks the controller for a line before each sleep, takes at most one, and returns the one it took.
-- It only times out if it was given a timeout and its clock has moved on that far, and then it has
-  taken no line.
-- It never asks for a longer sleep than the time that was left when it last read its clock. After a
+- It only times out if it has a deadline and no time is left, and then it has taken no line.
+- It never asks for a longer sleep than the time that was left when it last checked. After a
   sleep it takes no line until it has seen that it isn't canceled, and that it still has time.
 - It doesn't spin. It sleeps between any two looks for a line, and asks to sleep for all the time
   that's left, or for at least a year.
@@ -91,8 +90,9 @@ The Stet code of both can't panic, unless memory runs out.
 
 ## Where the proofs stop
 - The controller and the wait are proved apart. The Rust crate that joins them isn't proved.
-- The wait's proofs trust Stet's runtime for its clock and for whether it's canceled. They stop at
-  the sleep that it asks for. That a sleep ends on time, or once a line is ready, is only tested.
+- The wait's proofs trust the Rust crate for the time that's left, and Stet's runtime for whether
+  it's canceled. They stop at the sleep that it asks for. That a sleep ends on time, or once a line
+  is ready, is only tested.
 - The Rust crate panics if a wait fails. It only cancels a wait that has been dropped, and its sleep
   has no answer to get wrong, so that shouldn't happen. It also panics if the machine has no stack,
   memory or thread left for a call, and passes on a panic in your waker.
@@ -102,9 +102,9 @@ The Stet code of both can't panic, unless memory runs out.
   woken while no line is ready. Random steps with four waiters are compared with a plain model.
 - With many waiters and threads, each raise reaches exactly one.
 - A wait keeps to its `Instant`. On a clock that the tests move, a waiter that runs 1 ns before its
-  deadline gets its line, one that runs 2 µs after it times out, and a sleeper is woken about a
-  millisecond after it. A deadline that has passed makes a poll. Deadlines up to 32 years off are
-  waited out on that clock, and up to 20 ms on the real one.
+  deadline gets its line, one that runs at it times out, and a sleeper is woken about a millisecond
+  after it. Holding up the waiter's thread doesn't move the deadline. One that has passed makes a
+  poll. Deadlines up to 32 years off are waited out on that clock, and up to 20 ms on the real one.
 - A dropped wait takes no line.
 - A waker may use the controller as it's cloned or dropped. One that panics stops neither the
   controller nor the other waiters.

@@ -18,6 +18,13 @@ pub port Board {
   sleep_until_ready() readonly within forever
 }
 
+// When a wait has to give up. The host keeps the time, since a timeout that it worked out
+// beforehand would be late by however long the call took to begin.
+pub port Deadline {
+  // Returns the time that's left now, or none if there's no deadline.
+  time_left() readonly -> Duration?
+}
+
 claim never uses Board.deliver except [wait]
 claim never uses Board.sleep_until_ready except [wait]
 
@@ -32,9 +39,10 @@ pub type Wake =
   // The deadline passed. No line was taken.
   | timeout
 
-// Sleeps until a line is ready, and returns it, unless `timeout` passes first. A line that's ready
-// at the start is returned whatever the timeout. If it's canceled, it fails and takes no line.
-export fn wait(timeout: Duration?) waits -> Wake fails NoAnswer {
+// Sleeps until a line is ready, and returns it, unless the deadline passes first. A line that's
+// ready at the start is returned whatever the deadline. If it's canceled in its sleep, it fails and
+// takes no line.
+export fn wait() waits -> Wake fails NoAnswer {
   // **Never gives up.** Rust would turn a failure into a panic. But it only cancels a wait that it
   // has dropped, and its sleep has no answer to get wrong.
   claim fails == (is_canceled() returned true or Board.sleep_until_ready() returned :malformed)
@@ -58,35 +66,36 @@ export fn wait(timeout: Duration?) waits -> Wake fails NoAnswer {
 
   claim before Board.sleep_until_ready() { last Board.deliver() returned none }
 
-  // **Never early.** It only times out if it has a timeout, and the clock has moved on that far.
+  // **Never early.** It only times out if it has a deadline, and no time is left.
   claim if succeeds and result is :timeout {
-    timeout is some(limit)
-      and any Clock.monotonic() returned start {
-        any Clock.monotonic() returned end { end - start >= limit }
-      }
+    last Deadline.time_left() returned some(left) and left <= 0s
   }
 
-  // **Never late.** It asks for no longer a sleep than the time that's left, and nothing else
-  // waits.
+  // **Never late.** It asks for no longer a sleep than the time that's left once it has looked for
+  // a line, and nothing else waits.
+  claim before sleep_at_most(_) {
+    after Board.deliver() returned _ { Deadline.time_left() called }
+  }
+
   claim before sleep_at_most(limit) {
-    if timeout is some(whole) { limit <= whole - elapsed() and limit < forever }
+    last Deadline.time_left() returned time
+      and (time is none or time is some(left) and limit <= left and limit < forever)
   }
 
   claim never uses Board.sleep_until_ready except [sleep_at_most]
   claim never uses tasks except [sleep_at_most, tasks.is_canceled]
   claim never uses Timer except [sleep_at_most]
 
-  // Its time runs from before it first looks for a line. After a sleep, it only looks again once it
-  // has seen that it isn't canceled, and that it still has time.
-  claim before Board.deliver() { Clock.monotonic() called }
+  // After a sleep, it only looks again once it has seen that it isn't canceled, and that it still
+  // has time.
   claim before Board.deliver() {
     after Board.sleep_until_ready() returned _ {
-      is_canceled() returned false and (timeout is none or Clock.monotonic() called)
+      is_canceled() returned false and Deadline.time_left() called
     }
   }
 
   claim before Board.deliver() {
-    if Board.sleep_until_ready() called and timeout is some(whole) { elapsed() < whole }
+    not (last Deadline.time_left() returned some(left) and left <= 0s)
   }
 
   // **Never spins.** Looking and sleeping take turns, and it asks to sleep for all the time that's
@@ -94,37 +103,26 @@ export fn wait(timeout: Duration?) waits -> Wake fails NoAnswer {
   claim before Board.deliver() { looks() == sleeps() }
   claim before Board.sleep_until_ready() { looks() == sleeps() + 1 }
   claim before sleep_at_most(limit) {
-    limit >= 24h * 366 or timeout is some(whole) and limit == whole - elapsed()
+    limit >= 24h * 366 or last Deadline.time_left() returned some(left) and limit == left
   }
 
-  started = Clock.monotonic()
   loop {
     if Board.deliver() is some(line) { return :line(line) }
 
-    limit = time_left(started, timeout).map(left => min(left, longest_sleep)) else forever
+    limit = Deadline.time_left().map(left => min(left, longest_sleep)) else forever
     outcome = sleep_at_most(limit)
 
     // Nobody would get a line that was taken after a cancel, even if the sleep ended well.
     if is_canceled() or outcome is :malformed { fail NoAnswer {} }
 
     // The clock decides, since a waiter that was woken in time may only get to run too late.
-    if time_left(started, timeout) is some(left) and left <= 0s { return :timeout }
+    if Deadline.time_left() is some(left) and left <= 0s { return :timeout }
   }
 }
 
 spec fn looks() -> Int { Board.deliver.calls.size }
 
 spec fn sleeps() -> Int { Board.sleep_until_ready.calls.size }
-
-// The time from the first reading of the clock to the latest.
-spec fn elapsed() -> Duration {
-  times = Clock.monotonic.calls
-  if times.first()?.result is some(first) and times.last()?.result is some(latest) {
-    latest - first
-  } else {
-    0s
-  }
-}
 
 fn sleep_at_most(limit: Duration) -> Board.sleep_until_ready {
   // In here, running out of time would look like a cancel.
@@ -135,7 +133,3 @@ fn sleep_at_most(limit: Duration) -> Board.sleep_until_ready {
 
 // A claim can ask about calls of this, but not about those of a function in `tasks`.
 fn is_canceled() -> Bool { tasks.is_canceled() }
-
-fn time_left(started: MonotonicTime, timeout: Duration?) -> Duration? {
-  (try timeout) - (Clock.monotonic() - started)
-}

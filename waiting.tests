@@ -20,6 +20,12 @@ FakeBoard is Board {
   }
 }
 
+type FakeDeadline { at: MonotonicTime? }
+
+FakeDeadline is Deadline {
+  fn time_left(self) -> Duration? { (try @at) - Clock.monotonic() }
+}
+
 with Lines = Controller.new(8), Board = FakeBoard {}
 
 fn raise_after(delay: Duration, line: u8) {
@@ -34,10 +40,15 @@ fn unmask_after(delay: Duration, line: u8) {
   changed.wake_all()
 }
 
+fn wait_for(timeout: Duration?) -> Wake {
+  at = timeout.map(length => Clock.monotonic() + length)
+  with Deadline = FakeDeadline { at } { wait() }
+}
+
 // Returns how a wait ended, and how long it took.
 fn timed_wait(timeout: Duration?) -> (Wake, Duration) {
   started = Clock.monotonic()
-  wake = wait(timeout)
+  wake = wait_for(timeout)
   (wake, Clock.monotonic() - started)
 }
 
@@ -85,24 +96,25 @@ test "a wait of any length gets a line that's raised on the last tick before its
 test "a masked line wakes nobody until it's unmasked, and then wakes once" {
   Lines.mask(3)
   Lines.raise(3)
-  expect wait(1s) == :timeout
+  expect wait_for(1s) == :timeout
   (waited, _) = tasks.all(() => timed_wait(none), () => unmask_after(5s, 3))
   expect waited == (:line(3), 5s)
-  expect wait(1s) == :timeout
+  expect wait_for(1s) == :timeout
 }
 
 test "the line is chosen when the waiter runs, and not when it's woken" {
   with Board = FakeBoard { lag: 2s } {
-    (wake, _, _) = tasks.all(() => wait(none), () => raise_after(1s, 5), () => raise_after(2s, 2))
+    (wake, _, _) =
+      tasks.all(() => wait_for(none), () => raise_after(1s, 5), () => raise_after(2s, 2))
     expect wake == :line(2)
   }
 }
 
 test "a waiter that runs after its deadline times out, and leaves the line for the next" {
   with Board = FakeBoard { lag: 2s } {
-    (wake, _) = tasks.all(() => wait(2s), () => raise_after(1s, 3))
+    (wake, _) = tasks.all(() => wait_for(2s), () => raise_after(1s, 3))
     expect wake == :timeout
-    expect wait(0s) == :line(3)
+    expect wait_for(0s) == :line(3)
   }
 }
 
@@ -113,7 +125,7 @@ test "waking to find nothing doesn't move the deadline" {
       () => {
         raise_after(1s, 3)
         _ = tasks.sleep(500ms)
-        expect wait(0s) == :line(3)
+        expect wait_for(0s) == :line(3)
       },
     )
     expect waited == (:timeout, 5s)
@@ -125,16 +137,16 @@ test "a canceled wait takes no line, even if it had been woken" {
     _ = tasks.all(
       () => raise_after(1s, 3),
       () => {
-        expect tasks.limit_waits(2s, () => wait(none)) fails NoAnswer {}
+        expect tasks.limit_waits(2s, () => wait_for(none)) fails NoAnswer {}
       },
     )
-    expect wait(0s) == :line(3)
+    expect wait_for(0s) == :line(3)
   }
 }
 
 test "a broken sleep isn't reported as a timeout" {
   Board.sleep_until_ready.answer_next(:malformed)
-  expect wait(1s) fails NoAnswer {}
+  expect wait_for(1s) fails NoAnswer {}
 }
 
 test "in any order of waiters and devices, each raise wakes exactly one waiter" {
@@ -143,7 +155,7 @@ test "in any order of waiters and devices, each raise wakes exactly one waiter" 
   (wakes, _, _) = simulate(
     only: [],
     () => tasks.all(
-      () => tasks.map_index(4, _ => wait(1h)),
+      () => tasks.map_index(4, _ => wait_for(1h)),
       () => tasks.map([u8(0), 1, 2, 7], line => raise_after(0s, line)),
       () => unmask_after(0s, 0),
     ),
@@ -154,7 +166,7 @@ test "in any order of waiters and devices, each raise wakes exactly one waiter" 
 }
 
 test "a line that ties with a deadline is returned by that wait or the next" {
-  (first, _) = simulate(only: [], () => tasks.all(() => wait(1s), () => raise_after(1s, 3)))
-  second = wait(0s)
+  (first, _) = simulate(only: [], () => tasks.all(() => wait_for(1s), () => raise_after(1s, 3)))
+  second = wait_for(0s)
   expect (first, second) is (:line(3), :timeout) | (:timeout, :line(3))
 }

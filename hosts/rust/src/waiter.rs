@@ -7,16 +7,17 @@ use std::task::{Poll, Waker};
 use std::time::Instant;
 
 use stet_waiting::stet::{BoxError, Micros};
-use stet_waiting::{Board, Wake};
+use stet_waiting::{Board, Deadline, Wake};
 
 use crate::{Controller, STOPPED};
 
-/// The longest timeout that the generated `wait` takes, which is about 36,000 years.
-const MAX_MICROS: i64 = 1 << 60;
+/// The longest time that Stet takes, which is about 36,000 years.
+const MAX_MICROS: u128 = 1 << 60;
 
 pub(crate) async fn wait(controller: &Controller, deadline: Option<Instant>) -> Wake {
     let waiter = Waiter::new(controller);
-    let mut call = pin!(stet_waiting::wait(deadline.and_then(time_left), &waiter));
+    let deadline = Until(deadline);
+    let mut call = pin!(stet_waiting::wait(&waiter, &deadline));
     poll_fn(|context| {
         // This comes first, so that any change that the call doesn't see wakes the task again.
         waiter.register(context.waker());
@@ -27,12 +28,15 @@ pub(crate) async fn wait(controller: &Controller, deadline: Option<Instant>) -> 
     .expect(STOPPED)
 }
 
-/// Returns `None` for a deadline that's too far off ever to pass.
-fn time_left(deadline: Instant) -> Option<Micros> {
-    let left = deadline.saturating_duration_since(Instant::now());
-    // This and the library's clock each drop part of a microsecond, and a timeout mustn't be early.
-    let micros = if left.is_zero() { 0 } else { left.as_micros() + 2 };
-    i64::try_from(micros).ok().filter(|&micros| micros <= MAX_MICROS).map(Micros)
+struct Until(Option<Instant>);
+
+impl Deadline for Until {
+    fn time_left(&self) -> Result<Option<Micros>, BoxError> {
+        let Some(deadline) = self.0 else { return Ok(None) };
+        let left = deadline.saturating_duration_since(Instant::now());
+        // This rounds up, since a timeout mustn't be early.
+        Ok(Some(Micros(left.as_nanos().div_ceil(1000).min(MAX_MICROS).try_into()?)))
+    }
 }
 
 /// One wait's view of the controller.
@@ -102,5 +106,5 @@ impl Board for Waiter<'_> {
 #[test]
 fn a_deadline_36_000_years_off_is_still_a_deadline() {
     let years = std::time::Duration::from_secs(36_000 * 365 * 24 * 3600);
-    assert!(time_left(Instant::now() + years).is_some());
+    assert!(Until(Some(Instant::now() + years)).time_left().unwrap().is_some());
 }

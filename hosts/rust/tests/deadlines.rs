@@ -18,11 +18,8 @@ use support::{eventually, Task};
 
 const NANOSECOND: Duration = Duration::from_nanos(1);
 
-/// A waiter that runs this long after its deadline has to time out.
-const ROUNDING: Duration = Duration::from_micros(2);
-
 /// A sleeping waiter has to be woken by this long after its deadline.
-const TICK: Duration = Duration::from_millis(1).saturating_add(ROUNDING);
+const TICK: Duration = Duration::from_micros(1002);
 
 /// This starts a year after boot, since the test runner spins while it's behind the real clock.
 static NOW_IN_NANOS: AtomicU64 = AtomicU64::new(1 << 55);
@@ -102,11 +99,11 @@ fn a_waiter_that_runs_a_nanosecond_before_its_deadline_gets_its_line() {
 }
 
 #[test]
-fn a_waiter_that_runs_just_after_its_deadline_times_out_and_leaves_the_line() {
+fn a_waiter_that_runs_at_its_deadline_times_out_and_leaves_the_line() {
     for_each_rounding(|clock, controller, deadline| {
         let mut task = Task::asleep(controller.wait_until(deadline));
         controller.raise(3).unwrap();
-        clock.move_to(deadline + ROUNDING);
+        clock.move_to(deadline);
         assert_eq!(task.poll(), Ready(Wake::Timeout));
         assert_eq!(Task::new(controller.wait()).poll(), Ready(3));
     });
@@ -211,7 +208,7 @@ fn for_each_stall(test: impl Fn(&Clock, &Controller, Instant, Task<Wake>)) {
 #[test]
 fn no_stall_makes_a_deadline_later() {
     for_each_stall(|clock, controller, deadline, mut task| {
-        clock.move_to(deadline + ROUNDING);
+        clock.move_to(deadline);
         controller.raise(3).unwrap();
         assert_eq!(task.poll(), Ready(Wake::Timeout));
     });
