@@ -82,8 +82,8 @@ Of the wait:
 - It only times out if it has a deadline and no time is left, and then it has taken no line.
 - It never asks for a longer sleep than the time that was left when it last checked. After a
   sleep it takes no line until it has seen that it isn't canceled, and that it still has time.
-- It doesn't spin. It sleeps between any two looks for a line, and asks to sleep for all the time
-  that's left, or for at least a year.
+- It doesn't spin on the lines or on the clock. Between two looks for a line it sleeps once, and
+  asks to sleep for all the time that's left, or for at least a year.
 - It fails only if it's canceled, or if its sleep gives a broken answer.
 
 The Stet code of both can't panic, unless memory runs out.

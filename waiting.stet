@@ -27,6 +27,7 @@ pub port Deadline {
 
 claim never uses Board.deliver except [wait]
 claim never uses Board.sleep_until_ready except [wait]
+claim never uses Deadline.time_left except [wait]
 
 // A limit of `forever`, which is about 31 years, or more is no limit. So a longer wait sleeps in
 // stages.
@@ -98,10 +99,12 @@ export fn wait() waits -> Wake fails NoAnswer {
     not (last Deadline.time_left() returned some(left) and left <= 0s)
   }
 
-  // **Never spins.** Looking and sleeping take turns, and it asks to sleep for all the time that's
-  // left, or else for at least a year.
+  // **Never spins.** Looking and sleeping take turns, it checks the time at most twice for each
+  // look, and it asks to sleep for all the time that's left, or else for at least a year.
   claim before Board.deliver() { looks() == sleeps() }
   claim before Board.sleep_until_ready() { looks() == sleeps() + 1 }
+  claim before Deadline.time_left() { Deadline.time_left.calls.size < 2 * looks() }
+  claim never uses Clock except [sleep_at_most]
   claim before sleep_at_most(limit) {
     limit >= 24h * 366 or last Deadline.time_left() returned some(left) and limit == left
   }
