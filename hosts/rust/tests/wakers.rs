@@ -2,55 +2,17 @@
 
 mod support;
 
-use std::future::Future;
-use std::mem::ManuallyDrop;
 use std::panic::catch_unwind;
-use std::pin::{pin, Pin};
+use std::pin::pin;
 use std::sync::atomic::{AtomicBool, AtomicUsize, Ordering::SeqCst};
 use std::sync::{mpsc::channel, Arc, Mutex};
 use std::task::Poll::{Pending, Ready};
-use std::task::{Context, Poll, RawWaker, RawWakerVTable, Waker};
+use std::task::Waker;
 use std::thread;
 use std::time::Duration;
 
 use interrupts::{block_on, Acknowledgment, Controller};
-use support::Task;
-
-#[derive(Clone, Copy, PartialEq)]
-enum Use {
-    Clone,
-    Wake,
-    Drop,
-}
-
-/// Makes a waker that calls `hook` whenever it, or a clone of it, is used.
-fn waker_with<F: Fn(Use) + Send + Sync + 'static>(hook: F) -> Waker {
-    fn raw<F: Fn(Use)>(hook: Arc<F>) -> RawWaker {
-        let table = &const {
-            RawWakerVTable::new(
-                |data| raw(Arc::clone(&call::<F>(data, Use::Clone))),
-                |data| drop(ManuallyDrop::into_inner(call::<F>(data, Use::Wake))),
-                |data| _ = call::<F>(data, Use::Wake),
-                |data| drop(ManuallyDrop::into_inner(call::<F>(data, Use::Drop))),
-            )
-        };
-        RawWaker::new(Arc::into_raw(hook).cast(), table)
-    }
-
-    fn call<F: Fn(Use)>(data: *const (), how: Use) -> ManuallyDrop<Arc<F>> {
-        // SAFETY: `data` came from `raw`, and each waker gives up its count once.
-        let hook = ManuallyDrop::new(unsafe { Arc::from_raw(data.cast::<F>()) });
-        hook(how);
-        hook
-    }
-
-    // SAFETY: The table's functions keep RawWaker's contract, and the hook is Send and Sync.
-    unsafe { Waker::from_raw(raw(Arc::new(hook))) }
-}
-
-fn poll_with<F: Future + ?Sized>(future: Pin<&mut F>, waker: &Waker) -> Poll<F::Output> {
-    future.poll(&mut Context::from_waker(waker))
-}
+use support::{poll_with, waker_with, Task, Use};
 
 /// Turns a deadlock into a failure.
 fn without_deadlock(test: fn()) {
