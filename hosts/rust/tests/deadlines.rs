@@ -8,13 +8,14 @@ mod support;
 
 use std::cell::Cell;
 use std::ffi::c_int;
+use std::pin::pin;
 use std::sync::atomic::{AtomicU64, Ordering::SeqCst};
 use std::sync::{Mutex, MutexGuard, PoisonError};
 use std::task::Poll::{Pending, Ready};
 use std::time::{Duration, Instant};
 
 use interrupts::{Controller, Wake};
-use support::{eventually, Task};
+use support::{eventually, poll_with, waker_with, Task, Use};
 
 const NANOSECOND: Duration = Duration::from_nanos(1);
 
@@ -221,4 +222,18 @@ fn no_stall_makes_a_deadline_earlier() {
         controller.raise(3).unwrap();
         assert_eq!(task.poll(), Ready(Wake::Line(3)));
     });
+}
+
+#[test]
+fn a_waker_that_panics_at_its_deadline_does_not_stop_another_controllers_deadline() {
+    let clock = Clock::starting_at(0);
+    let (one, other) = (Controller::new(8).unwrap(), Controller::new(8).unwrap());
+    let (first, second) = (Instant::now() + TICK, Instant::now() + TICK * 3);
+    let waker = waker_with(|how| assert!(how != Use::Wake, "this waker is broken"));
+    let mut broken = pin!(one.wait_until(first));
+    assert_eq!(poll_with(broken.as_mut(), &waker), Pending);
+    let mut task = Task::asleep(other.wait_until(second));
+    clock.move_to(second + TICK);
+    assert!(is_woken_soon(&task));
+    assert_eq!(task.poll(), Ready(Wake::Timeout));
 }
