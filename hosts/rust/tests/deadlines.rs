@@ -8,9 +8,10 @@ mod support;
 
 use std::cell::Cell;
 use std::ffi::c_int;
+use std::panic::catch_unwind;
 use std::pin::pin;
-use std::sync::atomic::{AtomicU64, Ordering::SeqCst};
-use std::sync::{Mutex, MutexGuard, PoisonError};
+use std::sync::atomic::{AtomicBool, AtomicU64, Ordering::SeqCst};
+use std::sync::{Arc, Mutex, MutexGuard, PoisonError};
 use std::task::Poll::{Pending, Ready};
 use std::time::{Duration, Instant};
 
@@ -236,4 +237,42 @@ fn a_waker_that_panics_at_its_deadline_does_not_stop_another_controllers_deadlin
     clock.move_to(second + TICK);
     assert!(is_woken_soon(&task));
     assert_eq!(task.poll(), Ready(Wake::Timeout));
+}
+
+#[test]
+fn a_waker_that_breaks_during_a_sleep_stops_no_wait_whatever_wakes_it() {
+    let changes: [(&str, fn(&Controller)); 4] = [
+        ("only the deadline", |_| ()),
+        ("a raise", |controller| controller.raise(4).unwrap()),
+        ("an unmask", |controller| controller.unmask(3).unwrap()),
+        ("a new mask", |controller| controller.set_mask(0)),
+    ];
+    for broken_use in [Use::Clone, Use::Wake, Use::Drop] {
+        for (cause, change) in changes {
+            println!("a waker that panics at {broken_use:?}, woken by {cause}");
+            let clock = Clock::starting_at(0);
+            let (controller, other) = (Controller::new(8).unwrap(), Controller::new(8).unwrap());
+            let (first, second) = (Instant::now() + TICK, Instant::now() + TICK * 3);
+            controller.mask(3).unwrap();
+            controller.raise(3).unwrap();
+
+            let is_broken = Arc::new(AtomicBool::new(false));
+            let waker = waker_with({
+                let is_broken = is_broken.clone();
+                move |how| assert!(how != broken_use || !is_broken.load(SeqCst), "it's broken")
+            });
+            let mut broken = Box::pin(controller.wait_until(first));
+            assert_eq!(poll_with(broken.as_mut(), &waker), Pending);
+            let others = [&controller, &other].map(|each| Task::asleep(each.wait_until(second)));
+
+            is_broken.store(true, SeqCst);
+            _ = catch_unwind(|| change(&controller));
+            clock.move_to(second + TICK);
+            assert!(others.iter().all(is_woken_soon));
+            is_broken.store(false, SeqCst);
+            for mut task in others.into_iter().chain([Task::new(broken)]) {
+                assert_eq!(task.poll(), Ready(Wake::Timeout));
+            }
+        }
+    }
 }
