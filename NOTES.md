@@ -34,5 +34,6 @@
 - A wait begins when its future is first polled.
 - A timeout may come about a millisecond after its deadline.
 - If a waker panics, the change still happens and the other waiters are still woken. The panic then
-  reaches whoever made the change, and the controller goes on working.
+  reaches whoever made the change, and the controller goes on working. If it was a deadline that woke
+  it, the panic is only printed.
 - A call panics in Rust if the machine has no stack, memory or thread left for it.

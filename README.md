@@ -107,7 +107,7 @@ The Stet code of both can't panic, unless memory runs out.
   poll. Deadlines up to 32 years off are waited out on that clock, and up to 20 ms on the real one.
 - A dropped wait takes no line.
 - A waker may use the controller as it's cloned or dropped. One that panics stops neither the
-  controller nor the other waiters.
+  controller nor the other waiters, and their deadlines still pass.
 - The Rust side of raising, masking and acknowledging keeps off the heap too, even while waiters
   sleep in `block_on`. What another executor's waker does is up to it.
 

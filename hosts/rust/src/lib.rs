@@ -4,12 +4,14 @@
 //! wakers of the tasks that are waiting.
 #![forbid(unsafe_code)]
 
+mod alarm;
 mod waiter;
 
 use std::panic::{catch_unwind, resume_unwind};
 use std::sync::{Arc, Mutex, MutexGuard, PoisonError};
-use std::{collections::BTreeMap, task::Waker, time::Instant};
+use std::{collections::BTreeMap, time::Instant};
 
+use alarm::Alarm;
 use stet_interrupts::stet::Error;
 pub use stet_interrupts::{stet::CallError, Acknowledgment, NoSuchLine};
 pub use stet_waiting::{stet::block_on, Wake};
@@ -26,8 +28,8 @@ pub struct Controller(Arc<Mutex<State>>);
 #[derive(Debug)]
 struct State {
     lines: stet_interrupts::Controller,
-    /// The task of each wait that's under way, by a number that the wait is given.
-    waiters: BTreeMap<u64, Waker>,
+    /// The alarm of each wait that's under way, by a number that the wait is given.
+    waiters: BTreeMap<u64, Arc<Alarm>>,
     next_waiter: u64,
 }
 
@@ -40,9 +42,8 @@ impl State {
     /// waker panics, the rest are still woken before the panic carries on.
     fn wake_all(&self) {
         let mut outcome = Ok(());
-        for waker in self.waiters.values() {
-            // They're woken by reference, since dropping a waker may free memory.
-            outcome = outcome.and(catch_unwind(|| waker.wake_by_ref()));
+        for alarm in self.waiters.values() {
+            outcome = outcome.and(catch_unwind(|| alarm.ring()));
         }
         outcome.unwrap_or_else(|panic| resume_unwind(panic))
     }

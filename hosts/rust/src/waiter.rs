@@ -3,12 +3,13 @@
 use std::future::{poll_fn, Future};
 use std::pin::pin;
 use std::sync::Mutex;
-use std::task::{Poll, Waker};
+use std::task::{Context, Poll, Waker};
 use std::time::Instant;
 
 use stet_waiting::stet::{BoxError, Micros};
 use stet_waiting::{Board, Deadline, Wake};
 
+use crate::alarm::Alarm;
 use crate::{Controller, STOPPED};
 
 /// The longest time that Stet takes, which is about 36,000 years.
@@ -20,9 +21,9 @@ pub(crate) async fn wait(controller: &Controller, deadline: Option<Instant>) -> 
     let mut call = pin!(stet_waiting::wait(&waiter, &deadline));
     poll_fn(|context| {
         // This comes first, so that any change that the call doesn't see wakes the task again.
-        waiter.register(context.waker());
+        let alarm = waiter.register(context.waker());
         waiter.end_sleep_if_ready();
-        call.as_mut().poll(context)
+        call.as_mut().poll(&mut Context::from_waker(&alarm))
     })
     .await
     .expect(STOPPED)
@@ -55,11 +56,13 @@ impl<'a> Waiter<'a> {
         Self { controller, id: state.next_waiter, sleep: Mutex::new(None) }
     }
 
-    fn register(&self, task: &Waker) {
+    /// Returns the waker to give the generated crate, in place of the task's own.
+    fn register(&self, task: &Waker) -> Waker {
         // A waker is cloned and dropped outside the lock, since that runs the executor's code. It
         // may own a task that has a wait of its own.
-        let task = task.clone();
-        let _replaced = self.controller.lock().waiters.insert(self.id, task);
+        let alarm = Alarm::new(task);
+        let _replaced = self.controller.lock().waiters.insert(self.id, alarm.clone());
+        alarm.into()
     }
 
     fn end_sleep_if_ready(&self) {

@@ -29,12 +29,18 @@ static NOW_IN_NANOS: AtomicU64 = AtomicU64::new(1 << 55);
 thread_local! {
     /// After this many more readings, the thread seems to be held up for a second.
     static STALL_AFTER: Cell<Option<u32>> = const { Cell::new(None) };
+
+    /// A device that raises line 3 during that second.
+    static DEVICE: Cell<Option<&'static Controller>> = const { Cell::new(None) };
 }
 
 #[no_mangle]
 extern "C" fn clock_gettime(_clock: c_int, time: &mut [u64; 2]) -> c_int {
     if STALL_AFTER.get() == Some(0) {
         NOW_IN_NANOS.fetch_add(1_000_000_000, SeqCst);
+        if let Some(controller) = DEVICE.take() {
+            controller.raise(3).unwrap();
+        }
     }
     STALL_AFTER.set(STALL_AFTER.get().and_then(|left| left.checked_sub(1)));
     let now = NOW_IN_NANOS.load(SeqCst);
@@ -223,6 +229,29 @@ fn no_stall_makes_a_deadline_earlier() {
         controller.raise(3).unwrap();
         assert_eq!(task.poll(), Ready(Wake::Line(3)));
     });
+}
+
+#[test]
+fn a_line_raised_at_any_point_in_a_poll_is_not_slept_through() {
+    let _clock = Clock::starting_at(0);
+    for has_slept in [false, true] {
+        for readings in 0.. {
+            let controller = Box::leak(Box::new(Controller::new(8).unwrap()));
+            let mut task = Task::new(controller.wait());
+            if has_slept {
+                assert_eq!(task.poll(), Pending);
+            }
+            DEVICE.set(Some(controller));
+            STALL_AFTER.set(Some(readings));
+            let answer = task.poll();
+            STALL_AFTER.set(None);
+            if DEVICE.take().is_some() {
+                assert!(readings >= 2);
+                break;
+            }
+            assert_eq!(answer, Ready(3), "with a raise after {readings} readings");
+        }
+    }
 }
 
 #[test]

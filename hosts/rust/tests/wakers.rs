@@ -62,8 +62,8 @@ fn a_line_raised_in_the_middle_of_a_poll_is_not_slept_through() {
     without_deadlock(|| {
         for has_slept in [false, true] {
             let points = (0..).take_while(|&nth| raise_during_a_poll(nth, has_slept)).count();
-            // One comes before the wait has looked for a line, and one as the library is called.
-            assert!(points >= 2);
+            // This comes before the wait has looked for a line. deadlines.rs has the later points.
+            assert!(points >= 1);
         }
     });
 }
