@@ -41,6 +41,19 @@ fn a_masked_line_wakes_nobody_until_it_is_unmasked() {
 }
 
 #[test]
+fn one_interrupt_wakes_a_task_once() {
+    let controller = Controller::new(8).unwrap();
+    controller.mask(2).unwrap();
+    let mut task = Task::asleep(controller.wait());
+    controller.raise(3).unwrap();
+    controller.raise(2).unwrap();
+    controller.raise(8).unwrap_err();
+    let wakes = task.wakes();
+    assert_eq!(task.poll(), Ready(3));
+    assert_eq!((wakes, task.wakes()), (1, 0));
+}
+
+#[test]
 fn the_line_is_chosen_when_the_waiter_runs() {
     let controller = Controller::new(8).unwrap();
     let mut task = Task::asleep(controller.wait());

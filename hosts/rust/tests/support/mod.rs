@@ -4,7 +4,7 @@
 use std::future::Future;
 use std::mem::ManuallyDrop;
 use std::pin::Pin;
-use std::sync::atomic::{AtomicBool, Ordering::SeqCst};
+use std::sync::atomic::{AtomicUsize, Ordering::SeqCst};
 use std::sync::Arc;
 use std::task::{Context, Poll, RawWaker, RawWakerVTable, Wake, Waker};
 use std::thread::sleep;
@@ -21,15 +21,15 @@ pub fn eventually(is_true: impl Fn() -> bool) -> bool {
 /// A future that a test runs by hand, so that it can act between any two polls.
 pub struct Task<'a, T> {
     future: Pin<Box<dyn Future<Output = T> + Send + 'a>>,
-    pub woken: Arc<Flag>,
+    pub woken: Arc<WakeCount>,
 }
 
 #[derive(Default)]
-pub struct Flag(AtomicBool);
+pub struct WakeCount(AtomicUsize);
 
-impl Wake for Flag {
+impl Wake for WakeCount {
     fn wake(self: Arc<Self>) {
-        self.0.store(true, SeqCst);
+        self.0.fetch_add(1, SeqCst);
     }
 }
 
@@ -47,6 +47,11 @@ impl<'a, T> Task<'a, T> {
     }
 
     pub fn is_woken(&self) -> bool {
+        self.wakes() > 0
+    }
+
+    /// Returns how often it has been woken since its last poll began.
+    pub fn wakes(&self) -> usize {
         self.woken.0.load(SeqCst)
     }
 
@@ -63,7 +68,7 @@ impl<'a, T> Task<'a, T> {
     }
 
     pub fn poll_once(&mut self) -> Poll<T> {
-        self.woken.0.store(false, SeqCst);
+        self.woken.0.store(0, SeqCst);
         self.future.as_mut().poll(&mut Context::from_waker(&Waker::from(self.woken.clone())))
     }
 }
