@@ -107,6 +107,7 @@ fn run(seed: u64) {
                 }
                 let answer = task.poll();
                 assert_eq!(answer, model.deliver().map_or(Pending, Ready), "{at}");
+                assert!(!task.is_woken(), "a wait woke its own task: {at}");
                 *slot = answer.is_pending().then_some(Sleeper { task, has_had_cause: false });
             }
         }
@@ -116,6 +117,7 @@ fn run(seed: u64) {
             *has_had_cause |= is_ready;
             assert!(task.is_woken() || !is_ready, "a waiter sleeps through a line: {at}");
             assert!(!task.is_woken() || *has_had_cause, "a waiter was woken for nothing: {at}");
+            assert!(task.wakes() <= 1, "a waiter was woken twice: {at}");
         }
         let pending = word_of(model.last.map(|event| event != Event::Acknowledged));
         assert_eq!(controller.pending_word(), pending, "{at}");
