@@ -30,7 +30,8 @@
 - A line that's raised again after its delivery is delivered again, acknowledged or not.
 - Any line can be acknowledged, even one that's masked, undelivered or not pending.
 - Mask bits past the last line are kept and read back, but have no effect.
-- Several waits may be under way at once. Which of them gets a line isn't fixed.
+- Several waits may be under way at once. Which of them gets a line isn't fixed. The others' tasks
+  may be woken too, and go back to sleep.
 - A wait begins when its future is first polled.
 - A timeout may come about a millisecond after its deadline.
 - If a waker panics, the change still happens and the other waiters are still woken. The panic then

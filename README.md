@@ -98,8 +98,8 @@ The Stet code of both can't panic, unless memory runs out.
   memory or thread left for a call, and passes on a panic in your waker.
 
 ## What's only tested
-- A sleeping waiter is woken by a raise or an unmask, even one in the middle of a poll, and isn't
-  woken while no line is ready. Random steps with four waiters are compared with a plain model.
+- A sleeping waiter is woken once by a raise or an unmask, even one in the middle of a poll, and
+  isn't woken while no line is ready. Random steps with four waiters are compared with a plain model.
 - With many waiters and threads, each raise reaches exactly one.
 - A wait keeps to its `Instant`. On a clock that the tests move, a waiter that runs 1 ns before its
   deadline gets its line, one that runs at it times out, and a sleeper is woken about a millisecond

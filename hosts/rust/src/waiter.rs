@@ -61,7 +61,11 @@ impl<'a> Waiter<'a> {
         // A waker is cloned and dropped outside the lock, since that runs the executor's code. It
         // may own a task that has a wait of its own.
         let alarm = Alarm::new(task);
-        let _replaced = self.controller.lock().waiters.insert(self.id, alarm.clone());
+        let replaced = self.controller.lock().waiters.insert(self.id, alarm.clone());
+        if let Some(replaced) = replaced {
+            // The generated crate still has it, and would ring it as the sleep ends.
+            replaced.turn_off();
+        }
         alarm.into()
     }
 
