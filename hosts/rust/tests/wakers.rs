@@ -107,6 +107,28 @@ fn dropping_a_wait_may_drop_a_task_that_has_a_wait_of_its_own() {
     });
 }
 
+/// An executor that has shut down has nowhere to queue a task, so its wakers drop theirs.
+#[test]
+fn waking_a_task_may_drop_it() {
+    without_deadlock(|| {
+        let controller = Controller::new(8).unwrap();
+        let driver = controller.clone();
+        let task = Arc::new(Mutex::new(Some(Box::pin(async move { driver.wait().await }))));
+        let waker = waker_with({
+            let task = task.clone();
+            move |how| {
+                if how == Use::Wake {
+                    *task.lock().unwrap() = None;
+                }
+            }
+        });
+        assert_eq!(poll_with(task.lock().unwrap().as_mut().unwrap().as_mut(), &waker), Pending);
+        controller.raise(3).unwrap();
+        assert!(task.lock().unwrap().is_none());
+        assert_eq!(Task::new(controller.wait()).poll(), Ready(3));
+    });
+}
+
 fn broken_waker() -> Waker {
     waker_with(|how| assert!(how != Use::Wake, "this waker is broken"))
 }
