@@ -69,15 +69,11 @@ fn a_line_raised_in_the_middle_of_a_poll_is_not_slept_through() {
 }
 
 #[test]
-fn a_waker_is_never_cloned_or_dropped_under_the_lock() {
+fn a_waker_is_never_used_under_the_lock() {
     without_deadlock(|| {
         let controller = Controller::new(8).unwrap();
         let reader = controller.clone();
-        let waker = waker_with(move |how| {
-            if how != Use::Wake {
-                reader.pending_word();
-            }
-        });
+        let waker = waker_with(move |_| _ = reader.pending_word());
         let (mut dropped, mut ended) = (Box::pin(controller.wait()), pin!(controller.wait()));
         // The second round replaces the wakers of the first.
         for _ in 0..2 {
@@ -129,12 +125,62 @@ fn waking_a_task_may_drop_it() {
     });
 }
 
+/// The waker waits for another thread, as it would for a lock on its executor's queue. Meanwhile that
+/// thread uses the controller, or the wait that's being woken.
+#[test]
+fn a_waker_may_wait_for_a_thread_that_does_anything_with_the_controller() {
+    type Wait = Option<Task<'static, u8>>;
+    const CHANGES: [fn(&Controller); 3] =
+        [|c| c.raise(4).unwrap(), |c| c.unmask(3).unwrap(), |c| c.set_mask(0)];
+    const ACTS: [fn(&Controller, &mut Wait); 6] = [
+        |_, wait| *wait = None,
+        |_, wait| assert!(wait.take().unwrap().poll().is_ready()),
+        |c, _| assert!(Task::new(c.wait()).poll().is_ready()),
+        |c, _| c.raise(5).unwrap(),
+        |c, _| c.set_mask(u64::MAX),
+        |c, _| _ = c.acknowledge(3),
+    ];
+    without_deadlock(|| {
+        for (change, act) in CHANGES.into_iter().flat_map(|change| ACTS.map(|act| (change, act))) {
+            let controller = Controller::new(8).unwrap();
+            controller.mask(3).unwrap();
+            controller.raise(3).unwrap();
+            let (driver, other) = (controller.clone(), controller.clone());
+            let mut future = Box::pin(async move { driver.wait().await });
+
+            let wait = Arc::new(Mutex::new(None));
+            let waker = waker_with({
+                let wait = wait.clone();
+                move |how| {
+                    if how == Use::Wake {
+                        let act = || act(&other, &mut wait.lock().unwrap());
+                        thread::scope(|scope| scope.spawn(act).join().unwrap());
+                    }
+                }
+            });
+            assert_eq!(poll_with(future.as_mut(), &waker), Pending);
+            *wait.lock().unwrap() = Some(Task::new(future));
+            let bystander = Task::asleep(controller.wait());
+            change(&controller);
+
+            controller.set_mask(0);
+            controller.raise(0).unwrap();
+            assert!(bystander.is_woken());
+            assert_eq!(Task::new(controller.wait()).poll(), Ready(0));
+            // By now the controller has let go of the waker.
+            *wait.lock().unwrap() = None;
+            drop(waker);
+            assert_eq!(Arc::strong_count(&wait), 1);
+        }
+    });
+}
+
 fn broken_waker() -> Waker {
     waker_with(|how| assert!(how != Use::Wake, "this waker is broken"))
 }
 
 #[test]
-fn the_controller_still_works_after_a_waker_panics_under_its_lock() {
+fn the_controller_still_works_after_a_waker_panics() {
     let controller = Controller::new(8).unwrap();
     let mut broken = Box::pin(controller.wait());
     assert_eq!(poll_with(broken.as_mut(), &broken_waker()), Pending);
