@@ -36,5 +36,7 @@
 - A timeout may come about a millisecond after its deadline.
 - If a waker panics, the change still happens and the other waiters are still woken. The panic then
   reaches whoever made the change, and the controller goes on working. If it was a deadline that woke
-  it, the panic is only printed.
+  it, or it was being dropped, the panic is only printed.
+- If a wait ends while it's being woken, its waker is kept until a wait on that controller is next
+  polled, or the controller is dropped.
 - A call panics in Rust if the machine has no stack, memory or thread left for it.

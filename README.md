@@ -44,8 +44,8 @@ A line is *ready* if it's pending, unmasked, and hasn't been delivered since it 
 **Acknowledge a line before you service its device.** Acknowledging also clears a raise that came
 after the wait returned, and then gives `Acknowledgment::Discarded`.
 
-A wait runs on `block_on`, or on any executor whose wakers schedule a task instead of polling it on
-the spot. Dropping a wait takes no line, so it's safe in a `select!`.
+A wait runs on `block_on`, or on any other executor. Dropping a wait takes no line, so it's safe in a
+`select!`.
 
 ## Building
 You need Stet, cargo and cc, on Linux with glibc.
@@ -106,8 +106,8 @@ The Stet code of both can't panic, unless memory runs out.
   after it. Holding up the waiter's thread doesn't move the deadline. One that has passed makes a
   poll. Deadlines up to 32 years off are waited out on that clock, and up to 20 ms on the real one.
 - A dropped wait takes no line.
-- A waker may use the controller as it's cloned or dropped. One that panics stops neither the
-  controller nor the other waiters, and their deadlines still pass.
+- A waker may use the controller, drop its task, or wait for a thread that does. One that panics
+  stops neither the controller nor the other waiters, and their deadlines still pass.
 - The Rust side of raising, masking and acknowledging keeps off the heap too, even while waiters
   sleep in `block_on`. What another executor's waker does is up to it.
 

@@ -5,16 +5,18 @@
 #![forbid(unsafe_code)]
 
 mod alarm;
+mod executor;
 mod waiter;
 
 use std::panic::{catch_unwind, resume_unwind};
 use std::sync::{Arc, Mutex, MutexGuard, PoisonError};
-use std::{collections::BTreeMap, time::Instant};
+use std::time::Instant;
 
-use alarm::Alarm;
+use alarm::Alarms;
+pub use executor::block_on;
 use stet_interrupts::stet::Error;
 pub use stet_interrupts::{stet::CallError, Acknowledgment, NoSuchLine};
-pub use stet_waiting::{stet::block_on, Wake};
+pub use stet_waiting::Wake;
 
 /// The library is proved not to panic, so a call only stops for want of stack, memory or threads.
 const STOPPED: &str = "a call of the interrupt controller was stopped";
@@ -28,24 +30,12 @@ pub struct Controller(Arc<Mutex<State>>);
 #[derive(Debug)]
 struct State {
     lines: stet_interrupts::Controller,
-    /// The alarm of each wait that's under way, by a number that the wait is given.
-    waiters: BTreeMap<u64, Arc<Alarm>>,
-    next_waiter: u64,
+    alarms: Alarms,
 }
 
 impl State {
     fn has_ready_line(&self) -> bool {
         self.lines.has_ready_line().expect(STOPPED)
-    }
-
-    /// Wakes every waiter, since any one may time out or be dropped before it takes the line. If a
-    /// waker panics, the rest are still woken before the panic carries on.
-    fn wake_all(&self) {
-        let mut outcome = Ok(());
-        for alarm in self.waiters.values() {
-            outcome = outcome.and(catch_unwind(|| alarm.ring()));
-        }
-        outcome.unwrap_or_else(|panic| resume_unwind(panic))
     }
 }
 
@@ -53,7 +43,7 @@ impl Controller {
     /// Makes a controller with 1 to 64 lines, numbered from 0. None is pending or masked.
     pub fn new(line_count: u8) -> Result<Self, CallError> {
         let lines = stet_interrupts::Controller::new(line_count)?;
-        Ok(Self(Arc::new(Mutex::new(State { lines, waiters: BTreeMap::new(), next_waiter: 0 }))))
+        Ok(Self(Arc::new(Mutex::new(State { lines, alarms: Alarms::default() }))))
     }
 
     /// Makes a line pending, even if it's masked.
@@ -109,12 +99,27 @@ impl Controller {
     fn change<T>(&self, edit: impl FnOnce(&mut stet_interrupts::Controller) -> T) -> T {
         let mut state = self.lock();
         let result = edit(&mut state.lines);
-        if state.has_ready_line() {
-            state.wake_all();
-        }
+        self.wake_all(state);
         result
     }
 
+    /// Wakes every waiter while a line is ready, since any one may time out or be dropped before it
+    /// takes the line. If a waker panics, the rest are still woken before the panic carries on.
+    fn wake_all<'a>(&'a self, mut state: MutexGuard<'a, State>) {
+        let mut outcome = Ok(());
+        let mut waiters = state.alarms.waiters_so_far();
+        while state.has_ready_line() {
+            let Some(alarm) = state.alarms.next_set(&mut waiters) else { break };
+            drop(state);
+            outcome = outcome.and(catch_unwind(|| alarm.ring()));
+            state = self.lock();
+        }
+        drop(state);
+        outcome.unwrap_or_else(|panic| resume_unwind(panic))
+    }
+
+    /// No waker may be cloned, woken or dropped under this lock. That runs the executor's code, which
+    /// may use the controller, or wait for a thread that does.
     fn lock(&self) -> MutexGuard<'_, State> {
         // No panic leaves the state half changed, and a second one would hide the first.
         self.0.lock().unwrap_or_else(PoisonError::into_inner)

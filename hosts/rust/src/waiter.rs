@@ -1,8 +1,9 @@
 //! Runs the generated `wait` against a shared controller.
 
 use std::future::{poll_fn, Future};
+use std::panic::catch_unwind;
 use std::pin::pin;
-use std::sync::Mutex;
+use std::sync::{Arc, Mutex};
 use std::task::{Context, Poll, Waker};
 use std::time::Instant;
 
@@ -51,22 +52,22 @@ struct Waiter<'a> {
 
 impl<'a> Waiter<'a> {
     fn new(controller: &'a Controller) -> Self {
-        let mut state = controller.lock();
-        state.next_waiter += 1;
-        Self { controller, id: state.next_waiter, sleep: Mutex::new(None) }
+        Self { controller, id: controller.lock().alarms.new_waiter(), sleep: Mutex::new(None) }
     }
 
     /// Returns the waker to give the generated crate, in place of the task's own.
     fn register(&self, task: &Waker) -> Waker {
-        // A waker is cloned and dropped outside the lock, since that runs the executor's code. It
-        // may own a task that has a wait of its own.
         let alarm = Alarm::new(task);
-        let replaced = self.controller.lock().waiters.insert(self.id, alarm.clone());
-        if let Some(replaced) = replaced {
-            // The generated crate still has it, and would ring it as the sleep ends.
-            replaced.turn_off();
-        }
+        self.replace_alarm(Some(alarm.clone()));
         alarm.into()
+    }
+
+    fn replace_alarm(&self, alarm: Option<Arc<Alarm>>) {
+        let unused = self.controller.lock().alarms.replace(self.id, alarm);
+        for alarm in unused {
+            // It may be another task's, whose waker mustn't break this wait.
+            _ = catch_unwind(|| drop(alarm));
+        }
     }
 
     fn end_sleep_if_ready(&self) {
@@ -88,8 +89,9 @@ impl<'a> Waiter<'a> {
 
 impl Drop for Waiter<'_> {
     fn drop(&mut self) {
-        // As in `register`, the waker outlives the lock.
-        let _removed = self.controller.lock().waiters.remove(&self.id);
+        // The sleep's waker holds the alarm too, so it has to go first.
+        self.replace_sleep(None);
+        self.replace_alarm(None);
     }
 }
 

@@ -8,12 +8,13 @@ mod support;
 use std::cell::Cell;
 use std::ffi::c_void;
 use std::hint::black_box;
-use std::task::Poll::Ready;
+use std::sync::{Arc, Mutex};
+use std::task::Poll::{Pending, Ready};
 use std::thread;
 use std::time::{Duration, Instant};
 
 use interrupts::{block_on, Acknowledgment, Controller, Wake};
-use support::{eventually, Task};
+use support::{eventually, poll_with, waker_with, Task, Use};
 
 thread_local! {
     static HEAP_CALLS: Cell<usize> = const { Cell::new(0) };
@@ -107,4 +108,40 @@ fn waking_a_driver_in_block_on_keeps_off_the_heap() {
             assert!(eventually(|| controller.pending_word() == 0));
         }
     });
+}
+
+/// The device is then the last to use the wait's waker.
+#[test]
+fn raising_keeps_off_the_heap_if_the_wait_ends_as_it_is_woken() {
+    let controller = Controller::new(8).unwrap();
+    let driver = controller.clone();
+    let wait = Arc::new(Mutex::new(Some(Box::pin(async move { driver.wait().await }))));
+    let waker = waker_with({
+        let wait = wait.clone();
+        move |how| {
+            if how == Use::Wake {
+                // What the waker itself does isn't counted.
+                let before = HEAP_CALLS.get();
+                *wait.lock().unwrap() = None;
+                HEAP_CALLS.set(before);
+            }
+        }
+    });
+    assert_eq!(poll_with(wait.lock().unwrap().as_mut().unwrap().as_mut(), &waker), Pending);
+    drop(waker);
+    assert_eq!(heap_calls(|| controller.raise(3).unwrap()), 0);
+    assert!(wait.lock().unwrap().is_none());
+}
+
+/// Now and then, the driver's thread has ended before the raise returns.
+#[test]
+fn waking_a_thread_that_then_ends_keeps_off_the_heap() {
+    let controller = Controller::new(8).unwrap();
+    for _ in 0..1000 {
+        thread::scope(|scope| {
+            scope.spawn(|| assert_eq!(block_on(controller.wait()), 3));
+            thread::sleep(Duration::from_micros(500));
+            assert_eq!(heap_calls(|| controller.raise(3).unwrap()), 0);
+        });
+    }
 }

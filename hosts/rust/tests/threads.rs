@@ -45,6 +45,24 @@ fn a_lone_driver_never_sleeps_through_a_raise() {
     });
 }
 
+#[test]
+fn block_on_keeps_a_wakeup_that_comes_while_its_future_parks_the_thread() {
+    let (done, wait_for_done) = channel();
+    thread::spawn(move || {
+        let mut has_polled = false;
+        block_on(poll_fn(|context| {
+            if std::mem::replace(&mut has_polled, true) {
+                return Poll::Ready(());
+            }
+            context.waker().wake_by_ref();
+            thread::park_timeout(Duration::ZERO);
+            Poll::Pending
+        }));
+        done.send(()).unwrap();
+    });
+    wait_for_done.recv_timeout(PATIENCE).expect("a wakeup was lost");
+}
+
 fn wait_briefly(controller: &Controller) -> Option<u8> {
     match block_on(controller.wait_until(Instant::now() + Duration::from_micros(200))) {
         Wake::Line(line) => Some(line),

@@ -197,6 +197,27 @@ fn the_controller_still_works_after_a_waker_panics() {
     assert_eq!(task.poll(), Ready(4));
 }
 
+/// A waker whose wait ends as it's woken is left for the next wait to drop.
+#[test]
+fn a_waker_that_panics_as_it_is_dropped_does_not_break_a_later_wait() {
+    let controller = Controller::new(8).unwrap();
+    let driver = controller.clone();
+    let wait = Arc::new(Mutex::new(Some(Box::pin(async move { driver.wait().await }))));
+    let waker = waker_with({
+        let wait = wait.clone();
+        move |how| {
+            assert!(how != Use::Drop, "this waker is broken");
+            if how == Use::Wake {
+                *wait.lock().unwrap() = None;
+            }
+        }
+    });
+    assert_eq!(poll_with(wait.lock().unwrap().as_mut().unwrap().as_mut(), &waker), Pending);
+    std::mem::forget(waker);
+    controller.raise(3).unwrap();
+    assert_eq!(Task::new(controller.wait()).poll(), Ready(3));
+}
+
 #[test]
 fn a_waker_that_panics_does_not_keep_other_waiters_asleep() {
     let controller = Controller::new(8).unwrap();
