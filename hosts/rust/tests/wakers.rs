@@ -175,6 +175,27 @@ fn a_waker_may_wait_for_a_thread_that_does_anything_with_the_controller() {
     });
 }
 
+#[test]
+fn a_wait_that_gets_its_line_before_the_device_reaches_it_is_not_woken() {
+    let controller = Controller::new(8).unwrap();
+    let mut first = pin!(controller.wait());
+    let driver = controller.clone();
+    let second = Arc::new(Mutex::new(Task::new(async move { driver.wait().await })));
+    let waker = waker_with({
+        let second = second.clone();
+        move |how| {
+            if how == Use::Wake {
+                assert_eq!(second.lock().unwrap().poll(), Ready(3));
+            }
+        }
+    });
+    assert_eq!(poll_with(first.as_mut(), &waker), Pending);
+    assert_eq!(second.lock().unwrap().poll(), Pending);
+    controller.raise(3).unwrap();
+    assert_eq!(Task::new(controller.wait()).poll(), Pending);
+    assert!(!second.lock().unwrap().is_woken());
+}
+
 fn broken_waker() -> Waker {
     waker_with(|how| assert!(how != Use::Wake, "this waker is broken"))
 }
