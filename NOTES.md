@@ -12,7 +12,9 @@
    returned. A driver that acknowledges first, and then services its device, misses nothing.
 3. **Which wins if a line is ready and the deadline has already passed when a wait begins?** Here
    the line does, since a line raised before a wait has to wake it. So a past deadline makes a
-   poll. A wait that has gone to sleep, and resumes after its deadline, always times out.
+   poll, and a loop that waits on one fixed deadline goes on for as long as a line is always ready.
+   A wait that has gone to sleep, and resumes after its deadline, always times out, even if its line
+   was raised in time. That line is left for the next wait.
 
 ## Rules that must always hold
 1. My driver never sleeps through an interrupt. A pending, unmasked line wakes a waiter, whether it
@@ -33,10 +35,13 @@
 - Several waits may be under way at once. Which of them gets a line isn't fixed. The others' tasks
   may be woken too, and go back to sleep.
 - A wait begins when its future is first polled.
-- A timeout may come about a millisecond after its deadline.
+- A timeout may come about a millisecond after its deadline. It may be later by as long as its
+  thread was held up, or another wait's waker blocks, since one thread wakes them all for their
+  deadlines.
 - If a waker panics, the change still happens and the other waiters are still woken. The panic then
-  reaches whoever made the change, and the controller goes on working. If it was a deadline that woke
-  it, or it was being dropped, the panic is only printed.
+  reaches whoever made the change, and the controller goes on working. If it was a deadline that
+  woke it, or it was being dropped, the panic is only printed.
 - If a wait ends while it's being woken, its waker is kept until a wait on that controller is next
   polled, or the controller is dropped.
-- A call panics in Rust if the machine has no stack, memory or thread left for it.
+- A call panics in Rust if the machine has no stack, memory or thread left for it. With Linux's
+  default limit on memory mappings, a process has room for about 32,000 waits at once.

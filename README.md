@@ -44,8 +44,8 @@ A line is *ready* if it's pending, unmasked, and hasn't been delivered since it 
 **Acknowledge a line before you service its device.** Acknowledging also clears a raise that came
 after the wait returned, and then gives `Acknowledgment::Discarded`.
 
-A wait runs on `block_on`, or on any other executor. Dropping a wait takes no line, so it's safe in a
-`select!`.
+A wait runs on `block_on`, or on any other executor. Dropping a wait takes no line, so it's safe in
+a `select!`.
 
 ## Building
 You need Stet, cargo and cc, on Linux with glibc.
@@ -80,8 +80,8 @@ Of the controller:
 Of the wait:
 - It asks the controller for a line before each sleep, takes at most one, and returns the one it took.
 - It only times out if it has a deadline and no time is left, and then it has taken no line.
-- It never asks for a longer sleep than the time that was left when it last checked. After a
-  sleep it takes no line until it has seen that it isn't canceled, and that it still has time.
+- It never asks for a longer sleep than the time that was left when it last checked. After a sleep
+  it takes no line until it has seen that it isn't canceled, and that it still has time.
 - It doesn't spin on the lines or on the clock. Between two looks for a line it sleeps once, and
   asks to sleep for all the time that's left, or for at least a year.
 - It fails only if it's canceled, or if its sleep gives a broken answer.
@@ -95,16 +95,18 @@ The Stet code of both can't panic, unless memory runs out.
   is ready, is only tested.
 - The Rust crate panics if a wait fails. It only cancels a wait that has been dropped, and its sleep
   has no answer to get wrong, so that shouldn't happen. It also panics if the machine has no stack,
-  memory or thread left for a call, and passes on a panic in your waker.
+  memory or thread left for a call, and passes on a panic in a waker that the call woke.
 
 ## What's only tested
 - A sleeping waiter is woken once by a raise or an unmask, even one in the middle of a poll, and
-  isn't woken while no line is ready. Random steps with four waiters are compared with a plain model.
+  isn't woken while no line is ready. Random steps with four waiters are compared with a plain
+  model.
 - With many waiters and threads, each raise reaches exactly one.
 - A wait keeps to its `Instant`. On a clock that the tests move, a waiter that runs 1 ns before its
   deadline gets its line, one that runs at it times out, and a sleeper is woken about a millisecond
-  after it. Holding up the waiter's thread doesn't move the deadline. One that has passed makes a
-  poll. Deadlines up to 32 years off are waited out on that clock, and up to 20 ms on the real one.
+  after it. A stall in the middle of a poll doesn't move the deadline. A deadline that has passed
+  makes a poll. Deadlines up to 32 years off are waited out on that clock, and up to 20 ms on the
+  real one.
 - A dropped wait takes no line.
 - A waker may use the controller, drop its task, or wait for a thread that does. One that panics
   stops neither the controller nor the other waiters, and their deadlines still pass.

@@ -37,8 +37,8 @@ impl Wake for Alarm {
 
 /// The alarms of one controller's waits.
 ///
-/// A device rings one outside the lock, so its wait may end meanwhile. The device mustn't be left to
-/// free it, and so an alarm is kept here until nobody else holds it.
+/// A device rings one outside the lock, so its wait may end meanwhile. The device mustn't be left
+/// to free it, so an alarm is kept here until nobody else holds it.
 #[derive(Debug, Default)]
 pub(crate) struct Alarms {
     by_waiter: BTreeMap<u64, Arc<Alarm>>,

@@ -118,8 +118,8 @@ impl Controller {
         outcome.unwrap_or_else(|panic| resume_unwind(panic))
     }
 
-    /// No waker may be cloned, woken or dropped under this lock. That runs the executor's code, which
-    /// may use the controller, or wait for a thread that does.
+    /// No waker may be cloned, woken or dropped under this lock. That runs the executor's code,
+    /// which may use the controller, or wait for a thread that does.
     fn lock(&self) -> MutexGuard<'_, State> {
         // No panic leaves the state half changed, and a second one would hide the first.
         self.0.lock().unwrap_or_else(PoisonError::into_inner)

@@ -125,8 +125,8 @@ fn waking_a_task_may_drop_it() {
     });
 }
 
-/// The waker waits for another thread, as it would for a lock on its executor's queue. Meanwhile that
-/// thread uses the controller, or the wait that's being woken.
+/// The waker waits for another thread, as it would for a lock on its executor's queue. Meanwhile
+/// that thread uses the controller, or the wait that's being woken.
 #[test]
 fn a_waker_may_wait_for_a_thread_that_does_anything_with_the_controller() {
     type Wait = Option<Task<'static, u8>>;
