@@ -1,0 +1,58 @@
+//! A thread that's blocked on a wait has to sleep. One that spun would give the same answers, so
+//! these tests look at how much processor time it uses.
+
+use std::ffi::c_int;
+use std::future::Future;
+use std::thread;
+use std::time::{Duration, Instant};
+
+use interrupts::{block_on, Controller, Wake};
+
+const BLOCKED_FOR: Duration = Duration::from_millis(500);
+
+/// A spin only stays under this if it gets less than a tenth of a core.
+const ALLOWANCE: Duration = Duration::from_millis(50);
+
+fn processor_time_of_this_thread() -> Duration {
+    const CLOCK_THREAD_CPUTIME_ID: c_int = 3;
+    extern "C" {
+        fn clock_gettime(clock: c_int, time: &mut [u64; 2]) -> c_int;
+    }
+    let mut time = [0; 2];
+    // SAFETY: On 64-bit Linux, a timespec is two 64-bit numbers.
+    assert_eq!(unsafe { clock_gettime(CLOCK_THREAD_CPUTIME_ID, &mut time) }, 0);
+    Duration::from_secs(time[0]) + Duration::from_nanos(time[1])
+}
+
+/// Blocks on a future while another thread acts, and expects that to take little processor time.
+fn sleep_on<T>(future: impl Future<Output = T>, meanwhile: impl FnOnce() + Send) -> T {
+    thread::scope(|scope| {
+        scope.spawn(meanwhile);
+        let before = processor_time_of_this_thread();
+        let result = block_on(future);
+        let used = processor_time_of_this_thread() - before;
+        assert!(used < ALLOWANCE, "a blocked thread used {used:?} of processor time");
+        result
+    })
+}
+
+/// A wakeup for one wait mustn't keep the thread awake through the next.
+#[test]
+fn a_thread_sleeps_until_each_of_its_lines() {
+    let controller = Controller::new(8).unwrap();
+    let driver = async { [controller.wait().await, controller.wait().await] };
+    let device = || {
+        for line in [3, 4] {
+            thread::sleep(BLOCKED_FOR);
+            controller.raise(line).unwrap();
+        }
+    };
+    assert_eq!(sleep_on(driver, device), [3, 4]);
+}
+
+#[test]
+fn a_thread_sleeps_until_its_real_deadline() {
+    let controller = Controller::new(8).unwrap();
+    let wait = controller.wait_until(Instant::now() + BLOCKED_FOR);
+    assert_eq!(sleep_on(wait, || ()), Wake::Timeout);
+}
