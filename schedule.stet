@@ -1,0 +1,37 @@
+// The raises that are scheduled for one line. Times are nanoseconds on the simulated clock.
+
+must not panic
+
+pub type Period = u64 where it > 0
+
+// A raise at `time`, and if it has a period, at each period after that until the clock ends.
+pub data Raise { time: u64, period: Period? }
+
+// Raises stay here after their time, until something asks what comes next. So time that passes
+// costs nothing in itself.
+pub type Schedule { raises: Heap<Raise> = Heap() }
+
+pub fn Schedule.add(edit self, raise: Raise) { @raises.push(raise, is_earlier) }
+
+// Returns the time of the first raise after `now`, if there is one, and forgets those before it.
+pub fn Schedule.next_after(edit self, now: u64) -> u64? {
+  loop {
+    first = try @raises.peek()
+    if first.time > now { return first.time }
+    if first.repeat_after(now) is some(repeat) {
+      @raises.replace_first(repeat, is_earlier)
+    } else {
+      @raises.pop(is_earlier)
+    }
+  }
+}
+
+// Returns what's left of a raise whose time has come, however many repeats that skips.
+fn Raise.repeat_after(self, now: u64) -> Raise? {
+  require @time <= now
+
+  period = try @period
+  Raise { time: try now.checked_add(period - (now - @time) % period), period }
+}
+
+fn is_earlier(a: Raise, b: Raise) -> Bool { a.time < b.time }
