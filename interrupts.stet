@@ -3,6 +3,8 @@
 // A panic would cost the harness its controller.
 must not panic
 
+import ./schedule { Period, Raise, Schedule }
+
 // Each line has one bit of a 64-bit word.
 pub type LineCount = u8 where 1 <= it <= 64
 
@@ -13,6 +15,20 @@ NoSuchLine is Shown {
   fn text(self) -> Text {
     "there's no line {@line}: the lines are 0 to {@line_count - 1}"
   }
+}
+
+// A time that's earlier than the simulated clock. Both are in nanoseconds.
+pub data TimeHasPassed { time: u64, now: u64 }
+
+TimeHasPassed is Shown {
+  fn text(self) -> Text { "{@time} ns has passed: the clock reads {@now} ns" }
+}
+
+// A raise that would repeat without any time passing.
+pub data ZeroPeriod {}
+
+ZeroPeriod is Shown {
+  fn text(self) -> Text { "a period has to be at least 1 ns" }
 }
 
 // What acknowledging a line did.
@@ -32,6 +48,9 @@ pub type Controller {
   // The lines whose last raise is still owed to a waiter. A line stays pending until it's
   // acknowledged, so the pending word alone can't stop a second delivery.
   undelivered: u64 = 0,
+  // The simulated clock, in nanoseconds.
+  clock: u64 = 0,
+  schedules: [Schedule; 64] = [Schedule.new(); 64],
 }
   claim every line in 0..64 {
     if @is_pending(line) { line < @line_count }
@@ -40,8 +59,8 @@ pub type Controller {
     if @is_undelivered(line) { @is_pending(line) }
   }
   claim every method { @line_count == old @line_count }
-  // **Never twice.** Only a raise makes a line owed to a waiter.
-  claim every method except [raise] {
+  // **Never twice.** Only a raise makes a line owed to a waiter. A scheduled one counts.
+  claim every method except [raise, schedule, move_toward] {
     every line in 0..64 {
       if @is_undelivered(line) { (old self).is_undelivered(line) }
     }
@@ -107,7 +126,7 @@ export fn Controller.raise(edit self, line: u8) fails NoSuchLine {
 export fn Controller.set_mask(edit self, word: u64) {
   claim never allocates
   claim never frees
-  claim self == Controller { ..old self, mask: word }
+  claim identical(self, Controller { ..old self, mask: word })
 
   @mask = word
 }
@@ -117,7 +136,7 @@ export fn Controller.mask(edit self, line: u8) fails NoSuchLine {
   claim never allocates
   claim never frees
   claim fails == (line >= @line_count)
-  claim self == Controller { ..old self, mask: @mask }
+  claim identical(self, Controller { ..old self, mask: @mask })
   claim every each in 0..64 {
     @is_masked(each) == ((old self).is_masked(each) or succeeds and each == line)
   }
@@ -130,7 +149,7 @@ export fn Controller.unmask(edit self, line: u8) fails NoSuchLine {
   claim never allocates
   claim never frees
   claim fails == (line >= @line_count)
-  claim self == Controller { ..old self, mask: @mask }
+  claim identical(self, Controller { ..old self, mask: @mask })
   claim every each in 0..64 {
     @is_masked(each) == ((old self).is_masked(each) and not (succeeds and each == line))
   }
@@ -161,7 +180,7 @@ export fn Controller.deliver(edit self) -> u8? {
     line < @line_count and @is_pending(line) and not @is_masked(line)
   }
 
-  claim self == Controller { ..old self, undelivered: @undelivered }
+  claim identical(self, Controller { ..old self, undelivered: @undelivered })
   claim every each in 0..64 {
     @is_undelivered(each) == ((old self).is_undelivered(each) and result != u8(each))
   }
@@ -198,6 +217,69 @@ export fn Controller.acknowledge(edit self, line: u8) -> Acknowledgment fails No
   @pending &= ~bit
   @undelivered &= ~bit
   if was_delivered { :cleared } else { :discarded }
+}
+
+// Returns the simulated clock's time, in nanoseconds.
+export fn Controller.now(self) -> u64 { @clock }
+
+// Schedules a raise for a time on the clock, and with a period, for each period after that. One
+// that's due now happens at once.
+export fn Controller.schedule(edit self, line: u8, time: u64, period: u64?)
+    fails NoSuchLine | ZeroPeriod | TimeHasPassed {
+  _ = @bit_of(line)
+  repeat = period.map(length => Period.of(length) else fail ZeroPeriod {})
+  if time < @clock { fail TimeHasPassed { time, now: @clock } }
+
+  // A move doesn't look at a line that's still owed, whose past raises would otherwise pile up.
+  _ = @schedules[line].next_after(@clock)
+  @schedules[line].add(Raise { time, period: repeat })
+  if time == @clock { @raise(line) }
+}
+
+// Removes all of a line's future raises. It stays pending if it was.
+export fn Controller.cancel(edit self, line: u8) fails NoSuchLine {
+  _ = @bit_of(line)
+  @schedules[line] = Schedule.new()
+}
+
+// Moves the clock toward `target`, makes the raises that fall due, and returns the time reached.
+// It stops at the first moment when a wait or a pause could end. `is_line_awaited` says whether any
+// wait is under way, and `wakeup` is the earliest simulated deadline or pause's time.
+export fn Controller.move_toward(edit self, target: u64, is_line_awaited: Bool, wakeup: u64?) -> u64
+    fails TimeHasPassed {
+  if target < @clock { fail TimeHasPassed { time: target, now: @clock } }
+
+  var stop = min(target, max(wakeup else target, @clock))
+  if is_line_awaited { stop = min(stop, @first_ready_time() else stop) }
+  for line in 0..@line_count {
+    if @next_raise(line) is some(time) and time <= stop {
+      @raise(line) catch _ { never }
+    }
+  }
+
+  @clock = stop
+  stop
+}
+
+// Returns when a line will first be ready, if only the clock moves.
+fn Controller.first_ready_time(edit self) -> u64? {
+  if @has_ready_line() { return @clock }
+  var first: u64? = none
+  for line in 0..@line_count {
+    if (@mask >> line) % 2 == 0 and @next_raise(line) is some(time) {
+      first = min(time, first else time)
+    }
+  }
+
+  first
+}
+
+// Returns when a line is next raised, unless it's still owed, since a raise then changes nothing.
+fn Controller.next_raise(edit self, line: u8) -> u64? {
+  require line < @line_count
+
+  if (@undelivered >> line) % 2 == 1 { return none }
+  @schedules[line].next_after(@clock)
 }
 
 fn Controller.ready_word(self) -> u64 { @undelivered & ~@mask }

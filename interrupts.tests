@@ -20,6 +20,8 @@ test "a line that the controller doesn't have is refused, and nothing changes" {
   expect controller.raise(line) fails NoSuchLine { .. }
   expect controller.mask(line) fails NoSuchLine { .. }
   expect controller.unmask(line) fails NoSuchLine { .. }
+  expect controller.schedule(line, 0, none) fails NoSuchLine { .. }
+  expect controller.cancel(line) fails NoSuchLine { .. }
   expect controller == Controller.new(line_count)
 }
 
@@ -68,9 +70,59 @@ test "acknowledging says when it discards a raise, and leaves other lines alone"
   expect controller.deliver() == 4
 }
 
+test "a period of 0, or a time that has passed, is refused, and nothing changes" {
+  var controller = Controller.new(8)
+  controller.schedule(1, 10, 10)
+  expect controller.move_toward(100, false, none) == 100
+  before = copy controller
+  expect controller.schedule(1, each(u64(99), 100, 101), 0) fails ZeroPeriod {}
+  expect controller.schedule(1, 99, none) fails TimeHasPassed { time: 99, now: 100 }
+  expect controller.move_toward(99, false, none) fails TimeHasPassed { time: 99, now: 100 }
+  expect controller == before
+}
+
+expect "{ZeroPeriod {}}" == "a period has to be at least 1 ns"
+expect "{TimeHasPassed { time: 99, now: 100 }}" == "99 ns has passed: the clock reads 100 ns"
+
+test "a move stops for a line only while a wait is under way, and stays until it's taken" {
+  var controller = Controller.new(8)
+  controller.schedule(4, 300, 1000)
+  for _ in 0..2 { expect controller.move_toward(5000, true, 1000) == 300 }
+  expect controller.deliver() == 4
+  for _ in 0..2 { expect controller.move_toward(5000, true, 1000) == 1000 }
+  expect controller.move_toward(5000, false, none) == 5000
+  expect controller.deliver() == 4
+}
+
+test "a masked line's repeats don't stop a move, however many there are" {
+  var controller = Controller.new(8)
+  controller.mask(2)
+  controller.schedule(2, 1, 1)
+  expect controller.move_toward(u64.max_value(), true, none) == u64.max_value()
+  expect controller.acknowledge(2) == :discarded
+  expect controller.move_toward(u64.max_value(), true, none) == u64.max_value()
+  expect controller.pending_word() == 0
+}
+
 // The model keeps each line's history, and works out its state from that whenever it's asked.
 type Event = raised | delivered | acknowledged
-type ModelLine { history: List<Event> = [], is_masked: Bool = false }
+
+type ModelLine {
+  history: List<Event> = [],
+  is_masked: Bool = false,
+  // The time and the period of each raise that was scheduled.
+  scheduled: List<(u64, u64?)> = [],
+}
+
+// Makes the raises that are due at one moment.
+fn ModelLine.tick(edit self, now: u64) {
+  for edit raise in @scheduled {
+    if raise.0 == now {
+      @history.push(:raised)
+      if raise.1 is some(period) { raise.0 += period }
+    }
+  }
+}
 
 fn ModelLine.is_pending(self) -> Bool { @history.last() is some(:raised | :delivered) }
 
@@ -80,6 +132,9 @@ fn ModelLine.can_wake(self) -> Bool { @history.last() == :raised and not @is_mas
 type Choice = Int where 0 <= it < 5
 const sample_lines: [u8; 5] = [0, 1, 31, 32, 63]
 
+// The model moves its clock a nanosecond at a time.
+type Delay = u64 where it < 12
+
 type Step =
   | raise(Choice)
   | mask(Choice)
@@ -87,9 +142,12 @@ type Step =
   | acknowledge(Choice)
   | set_mask(u64)
   | deliver
+  | schedule(Choice, Delay, Delay?)
+  | cancel(Choice)
+  | move(Delay, Bool, Delay?)
 
 test "a controller agrees with a history of each line" (steps: List<Step>) {
-  var controller = Controller.new(64), model = List.filled(64, ModelLine {})
+  var controller = Controller.new(64), model = List.filled(64, ModelLine {}), now = u64(0)
   for step in steps {
     match step {
       :raise(choice) => {
@@ -124,8 +182,37 @@ test "a controller agrees with a history of each line" (steps: List<Step>) {
         expect controller.deliver() == lowest.map(line => u8(line))
         if lowest is some(line) { model[line].history.push(:delivered) }
       }
+      :schedule(choice, delay, some(0)) => {
+        expect controller.schedule(sample_lines[choice], now + delay, 0) fails ZeroPeriod {}
+      }
+      :schedule(choice, delay, period) => {
+        controller.schedule(sample_lines[choice], now + delay, period)
+        edit line = model[sample_lines[choice]]
+        if delay == 0 { line.history.push(:raised) }
+        first = if delay == 0 { period } else { delay }
+        if first is some(length) { line.scheduled.push((now + length, period)) }
+      }
+      :cancel(choice) => {
+        controller.cancel(sample_lines[choice])
+        model[sample_lines[choice]].scheduled.clear()
+      }
+      :move(length, is_line_awaited, offset) => {
+        target = now + length
+
+        // Some of these have come already.
+        wakeup = offset.map(each => max(now + each, 2) - 2)
+        while now < target {
+          if is_line_awaited and model.any(line => line.can_wake()) { break }
+          if wakeup is some(time) and time <= now { break }
+          now += 1
+          for edit line in model { line.tick(now) }
+        }
+
+        expect controller.move_toward(target, is_line_awaited, wakeup) == now
+      }
     }
 
+    expect controller.now() == now
     expect controller.has_ready_line() == model.any(line => line.can_wake())
     for line in 0..64 {
       expect ((controller.pending_word() >> line) % 2 == 1) == model[line].is_pending()

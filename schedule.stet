@@ -9,7 +9,14 @@ pub data Raise { time: u64, period: Period? }
 
 // Raises stay here after their time, until something asks what comes next. So time that passes
 // costs nothing in itself.
-pub type Schedule { raises: Heap<Raise> = Heap() }
+pub type Schedule { raises: Heap<Raise> }
+
+// This compares what's stored, which is enough to see that a call changed nothing.
+pub Schedule is Equal {
+  fn equals(self, other: Schedule) -> Bool { @raises.unordered() == other.raises.unordered() }
+}
+
+pub fn Schedule.new() -> Schedule { Schedule { raises: Heap() } }
 
 pub fn Schedule.add(edit self, raise: Raise) { @raises.push(raise, is_earlier) }
 

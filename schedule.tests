@@ -1,7 +1,7 @@
 const clock_end = u64.max_value()
 
 fn schedule_of(raises: [Raise]) -> Schedule {
-  var schedule = Schedule {}
+  var schedule = Schedule.new()
   for raise in raises { schedule.add(raise) }
   schedule
 }
@@ -36,7 +36,7 @@ type Step = add(Small, SmallPeriod?) | pass(Small)
 
 // It starts 300 ns before the clock's end, so that the list is short, and some runs get there.
 test "a schedule agrees with a list of every raise's time" (steps: List<Step>) {
-  var schedule = Schedule {}, times = List<u64>(), now = clock_end - 300
+  var schedule = Schedule.new(), times = List<u64>(), now = clock_end - 300
   for step in steps {
     match step {
       :add(delay, period) => {
