@@ -56,6 +56,11 @@ impl Alarms {
         0..self.next_waiter
     }
 
+    /// A wait has an alarm from its first poll until it ends, even once that has rung.
+    pub(crate) fn is_line_awaited(&self) -> bool {
+        !self.by_waiter.is_empty()
+    }
+
     /// Returns the first of these waiters' alarms that's set, and moves the range on past it.
     pub(crate) fn next_set(&self, waiters: &mut Range<u64>) -> Option<Arc<Alarm>> {
         let (waiter, alarm) =

@@ -15,7 +15,8 @@ use std::time::Instant;
 use alarm::Alarms;
 pub use executor::block_on;
 use stet_interrupts::stet::Error;
-pub use stet_interrupts::{stet::CallError, Acknowledgment, NoSuchLine};
+pub use stet_interrupts::ControllerScheduleFailure as ScheduleError;
+pub use stet_interrupts::{stet::CallError, Acknowledgment, NoSuchLine, TimeHasPassed, ZeroPeriod};
 pub use stet_waiting::Wake;
 
 /// The library is proved not to panic, so a call only stops for want of stack, memory or threads.
@@ -23,7 +24,8 @@ const STOPPED: &str = "a call of the interrupt controller was stopped";
 
 /// An interrupt controller. Clones refer to the same one, and can be used from any thread.
 ///
-/// In the pending word and the mask word, bit n stands for line n.
+/// In the pending word and the mask word, bit n stands for line n. A time that's a `u64` is in
+/// nanoseconds on the controller's simulated clock.
 #[derive(Clone, Debug)]
 pub struct Controller(Arc<Mutex<State>>);
 
@@ -36,6 +38,10 @@ struct State {
 impl State {
     fn has_ready_line(&self) -> bool {
         self.lines.has_ready_line().expect(STOPPED)
+    }
+
+    fn now(&self) -> u64 {
+        self.lines.now().expect(STOPPED)
     }
 }
 
@@ -96,6 +102,41 @@ impl Controller {
         waiter::wait(self, Some(deadline)).await
     }
 
+    /// Reads the simulated clock, which starts at 0 and only changes when it's moved.
+    pub fn now(&self) -> u64 {
+        self.lock().now()
+    }
+
+    /// Raises a line when the clock reaches `time`, or at once if it's there now.
+    pub fn schedule(&self, line: u8, time: u64) -> Result<(), ScheduleError> {
+        self.change(|lines| lines.schedule(line, time, None)).map_err(refusal)
+    }
+
+    /// Like [`schedule`](Self::schedule), and again after each `period` until the clock ends.
+    pub fn schedule_repeating(
+        &self,
+        line: u8,
+        time: u64,
+        period: u64,
+    ) -> Result<(), ScheduleError> {
+        self.change(|lines| lines.schedule(line, time, Some(period))).map_err(refusal)
+    }
+
+    /// Removes all of a line's future raises. It stays pending if it was.
+    pub fn cancel(&self, line: u8) -> Result<(), NoSuchLine> {
+        self.change(|lines| lines.cancel(line)).map_err(refusal)
+    }
+
+    /// Moves the clock toward `time`, and returns the time reached. It stops at the first moment
+    /// when a wait that's under way could end, wakes its task, and goes no further while that holds.
+    pub fn move_toward(&self, time: u64) -> Result<u64, TimeHasPassed> {
+        let mut state = self.lock();
+        let is_line_awaited = state.alarms.is_line_awaited();
+        let reached = state.lines.move_toward(time, is_line_awaited, None).map_err(refusal)?;
+        self.wake_all(state);
+        Ok(reached)
+    }
+
     fn change<T>(&self, edit: impl FnOnce(&mut stet_interrupts::Controller) -> T) -> T {
         let mut state = self.lock();
         let result = edit(&mut state.lines);
@@ -126,7 +167,7 @@ impl Controller {
     }
 }
 
-fn refusal(error: Error<NoSuchLine>) -> NoSuchLine {
+fn refusal<Reason>(error: Error<Reason>) -> Reason {
     error.failed_or_else(|stop| panic!("{STOPPED}: {stop}"))
 }
 

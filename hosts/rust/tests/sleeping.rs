@@ -1,12 +1,15 @@
 //! A thread that's blocked on a wait has to sleep. One that spun would give the same answers, so
 //! these tests look at how much processor time it uses.
 
+mod support;
+
 use std::ffi::c_int;
 use std::future::Future;
 use std::thread;
 use std::time::{Duration, Instant};
 
 use interrupts::{block_on, Controller, Wake};
+use support::HOUR;
 
 const BLOCKED_FOR: Duration = Duration::from_millis(500);
 
@@ -55,4 +58,18 @@ fn a_thread_sleeps_until_its_real_deadline() {
     let controller = Controller::new(8).unwrap();
     let wait = controller.wait_until(Instant::now() + BLOCKED_FOR);
     assert_eq!(sleep_on(wait, || ()), Wake::Timeout);
+}
+
+/// The ticket's case 8.
+#[test]
+fn moving_the_clock_neither_wakes_a_thread_nor_passes_its_real_deadline() {
+    let controller = Controller::new(8).unwrap();
+    let deadline = Instant::now() + BLOCKED_FOR;
+    let wait = async { (controller.wait_until(deadline).await, Instant::now()) };
+    let (wake, ended) = sleep_on(wait, || {
+        thread::sleep(BLOCKED_FOR / 10);
+        assert_eq!(controller.move_toward(HOUR), Ok(HOUR));
+    });
+    assert_eq!(wake, Wake::Timeout);
+    assert!(ended >= deadline);
 }

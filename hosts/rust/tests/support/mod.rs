@@ -10,6 +10,12 @@ use std::task::{Context, Poll, RawWaker, RawWakerVTable, Wake, Waker};
 use std::thread::sleep;
 use std::time::Duration;
 
+/// Lengths on the simulated clock.
+pub const MICROSECOND: u64 = 1000;
+pub const MILLISECOND: u64 = 1000 * MICROSECOND;
+pub const SECOND: u64 = 1000 * MILLISECOND;
+pub const HOUR: u64 = 3600 * SECOND;
+
 /// Gives another thread about 30 seconds to make something true. It doesn't read the clock.
 pub fn eventually(is_true: impl Fn() -> bool) -> bool {
     (0..30_000).any(|_| {
