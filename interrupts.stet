@@ -40,6 +40,9 @@ pub type Acknowledgment =
   // The line wasn't pending, so nothing changed.
   | not_pending
 
+// What a wait with a deadline on the simulated clock does next.
+pub type WaitStep = line(u8) | timeout | sleep
+
 // The state of an interrupt controller. In each word, bit n stands for line n.
 pub type Controller {
   line_count: LineCount,
@@ -66,7 +69,7 @@ pub type Controller {
     }
   }
   // **Never lost.** It's owed until it's delivered or acknowledged, whatever happens to the mask.
-  claim every method except [deliver, acknowledge] {
+  claim every method except [deliver, step_wait, acknowledge] {
     every line in 0..64 {
       if (old self).is_undelivered(line) { @is_undelivered(line) }
     }
@@ -259,6 +262,16 @@ export fn Controller.move_toward(edit self, target: u64, is_line_awaited: Bool, 
 
   @clock = stop
   stop
+}
+
+// Takes the next step of a wait with a deadline on the clock. A line beats a deadline that had come
+// when the wait began, but not one that came in its sleep. It's one call, so that no move can come
+// between reading the clock and taking a line.
+export fn Controller.step_wait(edit self, deadline: u64, has_slept: Bool) -> WaitStep {
+  has_come = @clock >= deadline
+  if has_come and has_slept { return :timeout }
+  if @deliver() is some(line) { return :line(line) }
+  if has_come { :timeout } else { :sleep }
 }
 
 // Returns when a line will first be ready, if only the clock moves.

@@ -104,6 +104,16 @@ test "a masked line's repeats don't stop a move, however many there are" {
   expect controller.pending_word() == 0
 }
 
+test "a raise on a sleeping wait's deadline is left for the next wait" {
+  var controller = Controller.new(8)
+  controller.schedule(3, 1000, none)
+  expect controller.step_wait(1000, has_slept: false) == :sleep
+  expect controller.move_toward(5000, true, 1000) == 1000
+  expect controller.step_wait(1000, has_slept: true) == :timeout
+  expect controller.step_wait(1000, has_slept: false) == :line(3)
+  expect controller.step_wait(1000, has_slept: false) == :timeout
+}
+
 // The model keeps each line's history, and works out its state from that whenever it's asked.
 type Event = raised | delivered | acknowledged
 

@@ -6,13 +6,14 @@
 
 mod alarm;
 mod executor;
+mod simulated;
 mod waiter;
 
 use std::panic::{catch_unwind, resume_unwind};
 use std::sync::{Arc, Mutex, MutexGuard, PoisonError};
 use std::time::Instant;
 
-use alarm::Alarms;
+use alarm::{Alarms, Cause};
 pub use executor::block_on;
 use stet_interrupts::stet::Error;
 pub use stet_interrupts::ControllerScheduleFailure as ScheduleError;
@@ -102,6 +103,17 @@ impl Controller {
         waiter::wait(self, Some(deadline)).await
     }
 
+    /// Like [`wait_until`](Self::wait_until), with a deadline on the simulated clock. If a raise
+    /// falls exactly on it while the wait sleeps, the wait times out and leaves the line.
+    pub async fn wait_until_simulated(&self, deadline: u64) -> Wake {
+        simulated::wait(self, deadline).await
+    }
+
+    /// Sleeps until the simulated clock reaches `time`. It takes no line, and no line wakes it.
+    pub async fn pause_until(&self, time: u64) {
+        simulated::pause(self, time).await
+    }
+
     /// Reads the simulated clock, which starts at 0 and only changes when it's moved.
     pub fn now(&self) -> u64 {
         self.lock().now()
@@ -128,32 +140,38 @@ impl Controller {
     }
 
     /// Moves the clock toward `time`, and returns the time reached. It stops at the first moment
-    /// when a wait that's under way could end, wakes its task, and goes no further while that holds.
+    /// when a wait or pause that's under way could end, and wakes its task. The clock goes no
+    /// further while that holds.
     pub fn move_toward(&self, time: u64) -> Result<u64, TimeHasPassed> {
         let mut state = self.lock();
-        let is_line_awaited = state.alarms.is_line_awaited();
-        let reached = state.lines.move_toward(time, is_line_awaited, None).map_err(refusal)?;
-        self.wake_all(state);
+        let State { lines, alarms } = &mut *state;
+        let reached = lines
+            .move_toward(time, alarms.is_line_awaited(), alarms.earliest_time())
+            .map_err(refusal)?;
+        self.wake_all(state, &[Cause::Line, Cause::Time(reached)]);
         Ok(reached)
     }
 
     fn change<T>(&self, edit: impl FnOnce(&mut stet_interrupts::Controller) -> T) -> T {
         let mut state = self.lock();
         let result = edit(&mut state.lines);
-        self.wake_all(state);
+        self.wake_all(state, &[Cause::Line]);
         result
     }
 
-    /// Wakes every waiter while a line is ready, since any one may time out or be dropped before it
-    /// takes the line. If a waker panics, the rest are still woken before the panic carries on.
-    fn wake_all<'a>(&'a self, mut state: MutexGuard<'a, State>) {
+    /// Wakes those that sleep until one of `causes`. That's every wait while a line is ready, since
+    /// any one may time out or be dropped before it takes the line. If a waker panics, the rest are
+    /// still woken before the panic carries on.
+    fn wake_all<'a>(&'a self, mut state: MutexGuard<'a, State>, causes: &[Cause]) {
         let mut outcome = Ok(());
-        let mut waiters = state.alarms.waiters_so_far();
-        while state.has_ready_line() {
-            let Some(alarm) = state.alarms.next_set(&mut waiters) else { break };
-            drop(state);
-            outcome = outcome.and(catch_unwind(|| alarm.ring()));
-            state = self.lock();
+        for &cause in causes {
+            let mut waiters = state.alarms.waiters_so_far();
+            while cause != Cause::Line || state.has_ready_line() {
+                let Some(alarm) = state.alarms.next_set(cause, &mut waiters) else { break };
+                drop(state);
+                outcome = outcome.and(catch_unwind(|| alarm.ring()));
+                state = self.lock();
+            }
         }
         drop(state);
         outcome.unwrap_or_else(|panic| resume_unwind(panic))

@@ -1,16 +1,15 @@
 //! Runs the generated `wait` against a shared controller.
 
 use std::future::{poll_fn, Future};
-use std::panic::catch_unwind;
 use std::pin::pin;
-use std::sync::{Arc, Mutex};
+use std::sync::Mutex;
 use std::task::{Context, Poll, Waker};
 use std::time::Instant;
 
 use stet_waiting::stet::{BoxError, Micros};
 use stet_waiting::{Board, Deadline, Wake};
 
-use crate::alarm::Alarm;
+use crate::alarm::{Alarm, Cause, Place};
 use crate::{Controller, STOPPED};
 
 /// The longest time that Stet takes, which is about 36,000 years.
@@ -44,30 +43,23 @@ impl Deadline for Until {
 /// One wait's view of the controller.
 struct Waiter<'a> {
     controller: &'a Controller,
-    id: u64,
     /// The waker of `sleep_until_ready`. It belongs to the generated crate, and waking it
     /// allocates. So a device only wakes the task, and the task wakes this.
     sleep: Mutex<Option<Waker>>,
+    /// The sleep's waker holds the alarm too, so this has to be dropped after it.
+    place: Place<'a>,
 }
 
 impl<'a> Waiter<'a> {
     fn new(controller: &'a Controller) -> Self {
-        Self { controller, id: controller.lock().alarms.new_waiter(), sleep: Mutex::new(None) }
+        Self { controller, sleep: Mutex::new(None), place: Place::new(controller, &[Cause::Line]) }
     }
 
     /// Returns the waker to give the generated crate, in place of the task's own.
     fn register(&self, task: &Waker) -> Waker {
         let alarm = Alarm::new(task);
-        self.replace_alarm(Some(alarm.clone()));
+        self.place.set(self.controller.lock(), Some(&alarm));
         alarm.into()
-    }
-
-    fn replace_alarm(&self, alarm: Option<Arc<Alarm>>) {
-        let unused = self.controller.lock().alarms.replace(self.id, alarm);
-        for alarm in unused {
-            // It may be another task's, whose waker mustn't break this wait.
-            _ = catch_unwind(|| drop(alarm));
-        }
     }
 
     fn end_sleep_if_ready(&self) {
@@ -84,14 +76,6 @@ impl<'a> Waiter<'a> {
 
     fn replace_sleep(&self, waker: Option<Waker>) -> Option<Waker> {
         std::mem::replace(&mut self.sleep.lock().expect("nothing panics under this lock"), waker)
-    }
-}
-
-impl Drop for Waiter<'_> {
-    fn drop(&mut self) {
-        // The sleep's waker holds the alarm too, so it has to go first.
-        self.replace_sleep(None);
-        self.replace_alarm(None);
     }
 }
 

@@ -2,12 +2,12 @@
 
 mod support;
 
-use std::task::Poll::Ready;
+use std::task::Poll::{Pending, Ready};
 use std::time::{Duration, Instant};
 
 use interrupts::{Acknowledgment, Controller, NoSuchLine, ScheduleError};
 use interrupts::{TimeHasPassed, Wake, ZeroPeriod};
-use support::{Task, HOUR, MILLISECOND, SECOND};
+use support::{Task, HOUR, MICROSECOND, MILLISECOND, SECOND};
 
 /// The ticket's case 7, in two parts.
 #[test]
@@ -108,5 +108,69 @@ fn a_line_that_is_ready_holds_the_clock_for_a_wait_with_a_real_deadline_or_none(
         controller.raise(5).unwrap();
         assert_eq!(controller.move_toward(due + HOUR), Ok(due + HOUR));
         controller.acknowledge(5).unwrap();
+    }
+}
+
+/// The ticket's case 5.
+#[test]
+fn a_woken_wait_holds_the_clock_until_it_runs_or_is_dropped() {
+    for is_dropped in [false, true] {
+        let controller = Controller::new(8).unwrap();
+        let mut task = Task::asleep(controller.wait_until_simulated(MILLISECOND));
+        controller.schedule(4, 300 * MICROSECOND).unwrap();
+        for _ in 0..2 {
+            assert_eq!(controller.move_toward(5 * MILLISECOND), Ok(300 * MICROSECOND));
+            assert_eq!(task.wakes(), 1);
+        }
+        if is_dropped {
+            drop(task);
+            assert_eq!(controller.move_toward(5 * MILLISECOND), Ok(5 * MILLISECOND));
+            assert_eq!(Task::new(controller.wait()).poll(), Ready(4));
+        } else {
+            assert_eq!(task.poll(), Ready(Wake::Line(4)));
+        }
+    }
+}
+
+#[test]
+fn a_line_that_is_ready_when_a_wait_begins_beats_a_deadline_that_has_come() {
+    let controller = Controller::new(8).unwrap();
+    controller.move_toward(100).unwrap();
+    for deadline in [0, 99, 100] {
+        let poll = || Task::new(controller.wait_until_simulated(deadline)).poll_once();
+        assert_eq!(poll(), Ready(Wake::Timeout));
+        controller.raise(3).unwrap();
+        assert_eq!(poll(), Ready(Wake::Line(3)));
+    }
+}
+
+#[test]
+fn a_deadline_may_be_the_clocks_last_nanosecond() {
+    let controller = Controller::new(8).unwrap();
+    let mut task = Task::asleep(controller.wait_until_simulated(u64::MAX));
+    assert_eq!(controller.move_toward(u64::MAX - 1), Ok(u64::MAX - 1));
+    assert_eq!((task.wakes(), task.poll()), (0, Pending));
+    assert_eq!(controller.move_toward(u64::MAX), Ok(u64::MAX));
+    assert_eq!((task.wakes(), task.poll()), (1, Ready(Wake::Timeout)));
+}
+
+#[test]
+fn a_pause_takes_no_line_and_no_line_wakes_it() {
+    let controller = Controller::new(8).unwrap();
+    controller.schedule_repeating(1, 1, 1).unwrap();
+    let mut task = Task::asleep(controller.pause_until(HOUR));
+    controller.raise(2).unwrap();
+    assert_eq!(controller.move_toward(HOUR - 1), Ok(HOUR - 1));
+    assert_eq!((task.wakes(), task.poll()), (0, Pending));
+    for _ in 0..2 {
+        assert_eq!(controller.move_toward(2 * HOUR), Ok(HOUR));
+        assert_eq!(task.wakes(), 1);
+    }
+    assert_eq!(task.poll(), Ready(()));
+    for time in [0, HOUR] {
+        assert_eq!(Task::new(controller.pause_until(time)).poll_once(), Ready(()));
+    }
+    for line in [1, 2] {
+        assert_eq!(Task::new(controller.wait()).poll(), Ready(line));
     }
 }
