@@ -1,8 +1,9 @@
-//! Runs a future, for a harness that has no executor.
+//! Runs a future, in real time or on the simulated clock, for a harness that has no executor.
 //!
 //! The generated crate has a `block_on` too, but its waker frees memory if the thread that it woke
 //! has ended by then.
 
+use std::fmt;
 use std::future::Future;
 use std::pin::pin;
 use std::sync::atomic::{AtomicBool, Ordering::SeqCst};
@@ -10,25 +11,92 @@ use std::sync::Arc;
 use std::task::{Context, Poll, Wake, Waker};
 use std::thread::{self, Thread};
 
+use crate::{Controller, TimeHasPassed};
+
 /// Runs a future on this thread, which sleeps whenever the future does.
 pub fn block_on<T>(future: impl Future<Output = T>) -> T {
-    let sleeper = Arc::new(Sleeper { thread: thread::current(), is_woken: AtomicBool::new(false) });
+    let sleeper = Sleeper::new();
     let waker = Waker::from(sleeper.clone());
     let mut future = pin!(future);
     loop {
         if let Poll::Ready(result) = future.as_mut().poll(&mut Context::from_waker(&waker)) {
             return result;
         }
-        while !sleeper.is_woken.swap(false, SeqCst) {
+        while !sleeper.take_wakeup() {
             thread::park();
         }
     }
 }
 
+pub(crate) fn run<T>(
+    controller: &Controller,
+    limit: u64,
+    driver: impl Future<Output = T>,
+) -> Result<T, RunError> {
+    let mut now = controller.now();
+    if limit < now {
+        return Err(RunError::TimeHasPassed(TimeHasPassed { time: limit, now }));
+    }
+
+    let sleeper = Sleeper::new();
+    let waker = Waker::from(sleeper.clone());
+    let mut driver = pin!(driver);
+    loop {
+        if let Poll::Ready(result) = driver.as_mut().poll(&mut Context::from_waker(&waker)) {
+            return Ok(result);
+        }
+        if sleeper.take_wakeup() {
+            continue;
+        }
+
+        // A move is only refused if another thread has taken the clock past the limit.
+        let reached = controller.move_toward(limit).unwrap_or_else(|passed| passed.now);
+
+        // If the clock has moved at all, the driver is polled again even if it wasn't woken. Another
+        // thread may have moved it, and still be on its way to wake the driver.
+        if !sleeper.take_wakeup() && reached.min(limit) <= now {
+            return Err(RunError::Unfinished { now: reached });
+        }
+        now = reached;
+    }
+}
+
+/// Why a run didn't give its driver's result.
+#[derive(Clone, Copy, Debug, PartialEq, Eq)]
+pub enum RunError {
+    /// The limit was earlier than the clock, so the driver wasn't started.
+    TimeHasPassed(TimeHasPassed),
+    /// The driver was asleep, and the clock could go no further than `now`.
+    Unfinished { now: u64 },
+}
+
+impl fmt::Display for RunError {
+    fn fmt(&self, formatter: &mut fmt::Formatter) -> fmt::Result {
+        match self {
+            Self::TimeHasPassed(refusal) => refusal.fmt(formatter),
+            Self::Unfinished { now } => {
+                write!(formatter, "the run is unfinished: its driver was asleep at {now} ns")
+            }
+        }
+    }
+}
+
+impl std::error::Error for RunError {}
+
 struct Sleeper {
     thread: Thread,
     /// The future's own code may park the thread too, and use up an `unpark`.
     is_woken: AtomicBool,
+}
+
+impl Sleeper {
+    fn new() -> Arc<Self> {
+        Arc::new(Self { thread: thread::current(), is_woken: AtomicBool::new(false) })
+    }
+
+    fn take_wakeup(&self) -> bool {
+        self.is_woken.swap(false, SeqCst)
+    }
 }
 
 impl Wake for Sleeper {

@@ -9,12 +9,13 @@ mod executor;
 mod simulated;
 mod waiter;
 
+use std::future::Future;
 use std::panic::{catch_unwind, resume_unwind};
 use std::sync::{Arc, Mutex, MutexGuard, PoisonError};
 use std::time::Instant;
 
 use alarm::{Alarms, Cause};
-pub use executor::block_on;
+pub use executor::{block_on, RunError};
 use stet_interrupts::stet::Error;
 pub use stet_interrupts::ControllerScheduleFailure as ScheduleError;
 pub use stet_interrupts::{stet::CallError, Acknowledgment, NoSuchLine, TimeHasPassed, ZeroPeriod};
@@ -150,6 +151,13 @@ impl Controller {
             .map_err(refusal)?;
         self.wake_all(state, &[Cause::Line, Cause::Time(reached)]);
         Ok(reached)
+    }
+
+    /// Runs a driver on this thread, and moves the clock toward `limit` whenever the driver is
+    /// asleep. Once it's asleep and the clock can go no further, it's dropped, and the run is
+    /// unfinished. This never waits for other threads or real time.
+    pub fn run<T>(&self, limit: u64, driver: impl Future<Output = T>) -> Result<T, RunError> {
+        executor::run(self, limit, driver)
     }
 
     fn change<T>(&self, edit: impl FnOnce(&mut stet_interrupts::Controller) -> T) -> T {

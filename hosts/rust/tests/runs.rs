@@ -1,0 +1,179 @@
+//! Drivers that are run on simulated time.
+
+mod support;
+
+use std::future::{pending, poll_fn};
+use std::rc::Rc;
+use std::task::Poll::{Pending, Ready};
+use std::time::{Duration, Instant};
+
+use interrupts::{Acknowledgment, Controller, RunError, TimeHasPassed, Wake};
+use support::{Task, HOUR, MICROSECOND, MILLISECOND, SECOND};
+
+/// The ticket's case 1.
+#[test]
+fn a_line_beats_a_deadline_by_a_nanosecond_and_loses_a_tie() {
+    for time in [200 * MICROSECOND, 999_999] {
+        let controller = Controller::new(8).unwrap();
+        controller.schedule(3, time).unwrap();
+        let wake = controller.run(SECOND, controller.wait_until_simulated(MILLISECOND));
+        assert_eq!((wake, controller.now()), (Ok(Wake::Line(3)), time));
+    }
+
+    let controller = Controller::new(8).unwrap();
+    controller.schedule(3, MILLISECOND).unwrap();
+    for expected in [Wake::Timeout, Wake::Line(3)] {
+        let wake = controller.run(SECOND, controller.wait_until_simulated(MILLISECOND));
+        assert_eq!((wake, controller.now()), (Ok(expected), MILLISECOND));
+    }
+}
+
+/// Waits and acknowledges three times, and notes each line with its time.
+async fn service_three(controller: &Controller, seen: &mut Vec<(u8, u64)>) {
+    for _ in 0..3 {
+        let line = controller.wait().await;
+        seen.push((line, controller.now()));
+        controller.acknowledge(line).unwrap();
+    }
+}
+
+/// The ticket's case 2.
+#[test]
+fn raises_that_are_due_together_all_happen_before_a_wait_sees_them() {
+    let controller = Controller::new(8).unwrap();
+    for (line, time) in [(5, 100_000), (2, 100_000), (0, 100_001)] {
+        controller.schedule(line, time).unwrap();
+    }
+    let mut seen = Vec::new();
+    assert_eq!(controller.run(SECOND, service_three(&controller, &mut seen)), Ok(()));
+    assert_eq!(seen, [(2, 100_000), (5, 100_000), (0, 100_001)]);
+}
+
+/// The ticket's case 3.
+#[test]
+fn a_slow_driver_discards_raises_unless_it_acknowledges_first() {
+    for (acknowledges_first, micros, outcome) in [
+        (false, [100, 400, 700], Acknowledgment::Discarded),
+        (true, [100, 350, 600], Acknowledgment::Cleared),
+    ] {
+        let controller = Controller::new(8).unwrap();
+        controller.schedule_repeating(1, 100 * MICROSECOND, 100 * MICROSECOND).unwrap();
+        let driver = async {
+            for micros in micros {
+                assert_eq!((controller.wait().await, controller.now()), (1, micros * MICROSECOND));
+                if acknowledges_first {
+                    assert_eq!(controller.acknowledge(1), Ok(outcome));
+                }
+                controller.pause_until(controller.now() + 250 * MICROSECOND).await;
+                if !acknowledges_first {
+                    assert_eq!(controller.acknowledge(1), Ok(outcome));
+                }
+            }
+        };
+        assert_eq!(controller.run(SECOND, driver), Ok(()));
+    }
+}
+
+/// The ticket's case 4.
+#[test]
+fn a_year_of_masked_repeats_takes_no_time() {
+    const YEAR: u64 = 365 * 24 * HOUR;
+    let controller = Controller::new(8).unwrap();
+    controller.mask(2).unwrap();
+    controller.schedule_repeating(2, 1, 1).unwrap();
+    let started = Instant::now();
+    let driver = async {
+        assert_eq!(controller.wait_until_simulated(YEAR).await, Wake::Timeout);
+        assert_eq!(controller.now(), YEAR);
+        controller.unmask(2).unwrap();
+        [controller.wait_until_simulated(YEAR).await, controller.wait_until_simulated(YEAR).await]
+    };
+    assert_eq!(controller.run(YEAR, driver), Ok([Wake::Line(2), Wake::Timeout]));
+    assert!(started.elapsed() < Duration::from_secs(1));
+}
+
+/// The ticket's case 6.
+#[test]
+fn a_driver_that_outlasts_its_schedule_is_unfinished_at_the_limit() {
+    let controller = Controller::new(8).unwrap();
+    controller.schedule(6, MILLISECOND).unwrap();
+    controller.schedule_repeating(6, 2 * MILLISECOND, 2 * MILLISECOND).unwrap();
+    controller.schedule(7, 3 * MILLISECOND).unwrap();
+    controller.move_toward(MILLISECOND).unwrap();
+    controller.cancel(6).unwrap();
+
+    let mut seen = Vec::new();
+    let outcome = controller.run(SECOND, service_three(&controller, &mut seen));
+    assert_eq!((outcome, controller.now()), (Err(RunError::Unfinished { now: SECOND }), SECOND));
+    assert_eq!(seen, [(6, MILLISECOND), (7, 3 * MILLISECOND)]);
+
+    // Its wait has been dropped, so it doesn't hold the clock.
+    controller.raise(0).unwrap();
+    assert_eq!(controller.move_toward(HOUR), Ok(HOUR));
+}
+
+/// The rest of the ticket's case 7.
+#[test]
+fn a_limit_may_be_now_but_no_earlier() {
+    let controller = Controller::new(8).unwrap();
+    controller.move_toward(MILLISECOND).unwrap();
+    let driver = || async { controller.raise(3).unwrap() };
+    let passed = TimeHasPassed { time: 999_999, now: MILLISECOND };
+    assert_eq!(controller.run(999_999, driver()), Err(RunError::TimeHasPassed(passed)));
+    assert_eq!((controller.now(), controller.pending_word()), (MILLISECOND, 0));
+    assert_eq!(controller.run(MILLISECOND, driver()), Ok(()));
+    assert_eq!((controller.now(), controller.pending_word()), (MILLISECOND, 1 << 3));
+}
+
+#[test]
+fn an_unfinished_driver_is_dropped() {
+    let controller = Controller::new(8).unwrap();
+    let owned = Rc::new(());
+    let held = owned.clone();
+    let outcome = controller.run(SECOND, async move {
+        pending::<()>().await;
+        drop(held);
+    });
+    assert_eq!(
+        outcome.unwrap_err().to_string(),
+        "the run is unfinished: its driver was asleep at 1000000000 ns"
+    );
+    assert_eq!(Rc::strong_count(&owned), 1);
+}
+
+#[test]
+fn the_clock_stands_still_for_a_driver_that_only_yields() {
+    let controller = Controller::new(8).unwrap();
+    let mut yields = 0..100;
+    let driver = poll_fn(|context| {
+        if yields.next().is_none() {
+            return Ready(controller.now());
+        }
+        context.waker().wake_by_ref();
+        Pending
+    });
+    assert_eq!(controller.run(SECOND, driver), Ok(0));
+}
+
+#[test]
+fn a_run_waits_neither_for_real_time_nor_for_another_task() {
+    let controller = Controller::new(8).unwrap();
+    let wait = controller.wait_until(Instant::now() + Duration::from_secs(3600));
+    assert_eq!(controller.run(SECOND, wait), Err(RunError::Unfinished { now: SECOND }));
+
+    let mut other = Task::asleep(controller.pause_until(2 * SECOND));
+    let outcome = controller.run(HOUR, controller.pause_until(3 * SECOND));
+    assert_eq!(outcome, Err(RunError::Unfinished { now: 2 * SECOND }));
+    assert_eq!((other.wakes(), other.poll()), (1, Ready(())));
+}
+
+#[test]
+fn a_run_ends_if_the_clock_is_moved_past_its_limit() {
+    let controller = Controller::new(8).unwrap();
+    let driver = poll_fn(|_| {
+        controller.move_toward(controller.now() + HOUR).unwrap();
+        Pending::<()>
+    });
+    let outcome = controller.run(SECOND, driver);
+    assert_eq!(outcome, Err(RunError::Unfinished { now: controller.now() }));
+}
