@@ -1,11 +1,13 @@
 //! Stands between a task's waker, which is the executor's code, and whatever wakes it.
 
 use std::collections::BTreeMap;
+use std::future::Future;
 use std::ops::Range;
 use std::panic::catch_unwind;
+use std::pin::Pin;
 use std::sync::atomic::{AtomicBool, Ordering::SeqCst};
 use std::sync::{Arc, MutexGuard};
-use std::task::{Wake, Waker};
+use std::task::{Context, Poll, Wake, Waker};
 
 use crate::{Controller, State};
 
@@ -14,17 +16,37 @@ use crate::{Controller, State};
 pub(crate) struct Alarm {
     task: Waker,
     is_set: AtomicBool,
+    /// While this is true, the generated crate's next wakeup clears it, and doesn't reach the task.
+    is_polling: AtomicBool,
 }
 
 impl Alarm {
     pub(crate) fn new(task: &Waker) -> Arc<Self> {
-        Arc::new(Self { task: task.clone(), is_set: AtomicBool::new(true) })
+        Arc::new(Self {
+            task: task.clone(),
+            is_set: AtomicBool::new(true),
+            is_polling: AtomicBool::new(false),
+        })
     }
 
     pub(crate) fn ring(&self) {
         if self.is_set.swap(false, SeqCst) {
             // It's woken by reference, since dropping a waker may free memory.
             self.task.wake_by_ref();
+        }
+    }
+
+    /// Polls a call of the generated crate until it ends or sleeps. Stet's runtime yields if its
+    /// thread is held up. Passing that on would let the driver's other futures go first, so a run
+    /// would depend on how busy the machine is.
+    pub(crate) fn poll<F: Future>(self: Arc<Self>, mut call: Pin<&mut F>) -> Poll<F::Output> {
+        let waker = Waker::from(self.clone());
+        loop {
+            self.is_polling.store(true, SeqCst);
+            let answer = call.as_mut().poll(&mut Context::from_waker(&waker));
+            if self.is_polling.swap(false, SeqCst) || answer.is_ready() {
+                return answer;
+            }
         }
     }
 
@@ -39,7 +61,9 @@ impl Alarm {
 /// in the process, so a panic has to stop here. The panic hook has reported it by then.
 impl Wake for Alarm {
     fn wake(self: Arc<Self>) {
-        _ = catch_unwind(move || self.ring());
+        if !self.is_polling.swap(false, SeqCst) {
+            _ = catch_unwind(move || self.ring());
+        }
     }
 }
 

@@ -2,8 +2,8 @@
 
 use std::future::{poll_fn, Future};
 use std::pin::pin;
-use std::sync::Mutex;
-use std::task::{Context, Poll, Waker};
+use std::sync::{Arc, Mutex};
+use std::task::{Poll, Waker};
 use std::time::Instant;
 
 use stet_waiting::stet::{BoxError, Micros};
@@ -23,7 +23,7 @@ pub(crate) async fn wait(controller: &Controller, deadline: Option<Instant>) -> 
         // This comes first, so that any change that the call doesn't see wakes the task again.
         let alarm = waiter.register(context.waker());
         waiter.end_sleep_if_ready();
-        call.as_mut().poll(&mut Context::from_waker(&alarm))
+        alarm.poll(call.as_mut())
     })
     .await
     .expect(STOPPED)
@@ -55,11 +55,11 @@ impl<'a> Waiter<'a> {
         Self { controller, sleep: Mutex::new(None), place: Place::new(controller, &[Cause::Line]) }
     }
 
-    /// Returns the waker to give the generated crate, in place of the task's own.
-    fn register(&self, task: &Waker) -> Waker {
+    /// Returns the alarm to give the generated crate, in place of the task's own waker.
+    fn register(&self, task: &Waker) -> Arc<Alarm> {
         let alarm = Alarm::new(task);
         self.place.set(self.controller.lock(), Some(&alarm));
-        alarm.into()
+        alarm
     }
 
     fn end_sleep_if_ready(&self) {

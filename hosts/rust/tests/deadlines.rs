@@ -8,6 +8,7 @@ mod support;
 
 use std::cell::Cell;
 use std::ffi::c_int;
+use std::future::{poll_fn, Future};
 use std::panic::catch_unwind;
 use std::pin::pin;
 use std::sync::atomic::{AtomicBool, AtomicU64, Ordering::SeqCst};
@@ -155,7 +156,7 @@ fn a_wait_that_is_first_polled_late_keeps_its_deadline() {
     assert_eq!(task.poll(), Ready(Wake::Timeout));
 }
 
-/// A stall can make the runtime yield, which gives the caller one more place to drop a wait.
+/// A stall can make the runtime yield, which mustn't let the caller drop a wait that has a line.
 #[test]
 fn a_wait_that_stalls_and_is_then_dropped_loses_no_line() {
     let _clock = Clock::starting_at(0);
@@ -250,6 +251,42 @@ fn a_line_raised_at_any_point_in_a_poll_is_not_slept_through() {
                 break;
             }
             assert_eq!(answer, Ready(3), "with a raise after {readings} readings");
+        }
+    }
+}
+
+/// Two tasks compete for each line, so it shows if a stall lets the second go first.
+#[test]
+fn no_stall_changes_a_run() {
+    let _clock = Clock::starting_at(0);
+    for readings in 0.. {
+        let controller = Controller::new(8).unwrap();
+        controller.schedule_repeating(3, 0, 100).unwrap();
+        let (mut seen, mut polls) = (Vec::new(), 0);
+        let first = async {
+            for _ in 0..3 {
+                seen.push((controller.wait().await, controller.now()));
+            }
+        };
+        let second = async { (controller.wait_until_simulated(1000).await, controller.now()) };
+        let outcome = {
+            let (mut first, mut second, mut is_first_done) = (pin!(first), pin!(second), false);
+            let both = poll_fn(|context| {
+                polls += 1;
+                is_first_done = is_first_done || first.as_mut().poll(context).is_ready();
+                second.as_mut().poll(context)
+            });
+            STALL_AFTER.set(Some(readings));
+            controller.run(1000, both)
+        };
+        assert_eq!(
+            (outcome, seen, polls),
+            (Ok((Wake::Line(3), 300)), vec![(3, 0), (3, 100), (3, 200)], 4),
+            "with a stall after {readings} readings"
+        );
+        if STALL_AFTER.take().is_some() {
+            assert!(readings > 0);
+            break;
         }
     }
 }

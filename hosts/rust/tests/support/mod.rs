@@ -61,8 +61,8 @@ impl<'a, T> Task<'a, T> {
         self.woken.0.load(SeqCst)
     }
 
-    /// Runs the future until it ends or sleeps. If the thread is held up in the middle of a poll,
-    /// Stet's runtime yields, and wakes the task to be polled again. Only a spin does so every time.
+    /// Runs the future until it ends or sleeps. A change in the middle of a poll may wake the task
+    /// to be polled again. Only a spin does so every time.
     pub fn poll(&mut self) -> Poll<T> {
         for _ in 0..10 {
             let answer = self.poll_once();
