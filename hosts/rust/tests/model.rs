@@ -1,11 +1,11 @@
-//! The whole crate against a plain model, with several waits that begin, run and end in any order.
+//! The whole crate against a plain model, with waits and pauses that begin, run and end in any order.
 
 mod support;
 
 use std::sync::Arc;
-use std::task::Poll::{Pending, Ready};
+use std::task::Poll::{self, Pending, Ready};
 
-use interrupts::{Acknowledgment, Controller};
+use interrupts::{Acknowledgment, Controller, Wake};
 use support::Task;
 
 /// With only a few lines, random steps often name the same one.
@@ -22,6 +22,9 @@ enum Event {
 struct Model {
     last: [Event; 64],
     is_masked: [bool; 64],
+    now: u64,
+    /// The line, the first time and the period of each raise that was scheduled.
+    scheduled: Vec<(u8, u64, Option<u64>)>,
 }
 
 impl Model {
@@ -42,11 +45,59 @@ impl Model {
             Event::Acknowledged => Acknowledgment::NotPending,
         }
     }
+
+    /// Moves the clock by a nanosecond.
+    fn tick(&mut self) {
+        self.now += 1;
+        for &(line, first, period) in &self.scheduled {
+            let repeats_now = |period| self.now > first && (self.now - first) % period == 0;
+            if self.now == first || period.is_some_and(repeats_now) {
+                self.last[usize::from(line)] = Event::Raised;
+            }
+        }
+    }
+
+    fn could_end(&self, kind: Kind) -> bool {
+        match kind {
+            Kind::Wait => self.lowest_ready().is_some(),
+            Kind::WaitUntil(deadline) => self.lowest_ready().is_some() || self.now >= deadline,
+            Kind::Pause(time) => self.now >= time,
+        }
+    }
+
+    fn poll(&mut self, kind: Kind, has_slept: bool) -> Poll<Wake> {
+        match kind {
+            _ if !self.could_end(kind) => Pending,
+            Kind::Pause(_) => Ready(Wake::Timeout),
+            Kind::WaitUntil(deadline) if has_slept && self.now >= deadline => Ready(Wake::Timeout),
+            _ => Ready(self.deliver().map_or(Wake::Timeout, Wake::Line)),
+        }
+    }
+}
+
+#[derive(Clone, Copy)]
+enum Kind {
+    Wait,
+    WaitUntil(u64),
+    /// Its end is given as a timeout.
+    Pause(u64),
+}
+
+async fn sleep(controller: &Controller, kind: Kind) -> Wake {
+    match kind {
+        Kind::Wait => Wake::Line(controller.wait().await),
+        Kind::WaitUntil(deadline) => controller.wait_until_simulated(deadline).await,
+        Kind::Pause(time) => {
+            controller.pause_until(time).await;
+            Wake::Timeout
+        }
+    }
 }
 
 struct Sleeper<'a> {
-    task: Task<'a, u8>,
-    /// Whether any line has been ready since it went to sleep.
+    task: Task<'a, Wake>,
+    kind: Kind,
+    /// Whether it could have ended at any time since it went to sleep.
     has_had_cause: bool,
 }
 
@@ -64,22 +115,33 @@ impl Random {
     fn below(&mut self, limit: usize) -> usize {
         (self.word() >> 32) as usize % limit
     }
+
+    /// Some of these times have passed.
+    fn kind(&mut self, now: u64) -> Kind {
+        let time = (now + self.below(12) as u64).saturating_sub(2);
+        [Kind::Wait, Kind::WaitUntil(time), Kind::WaitUntil(time), Kind::Pause(time)][self.below(4)]
+    }
 }
 
 fn word_of(bits: [bool; 64]) -> u64 {
     (0..64).filter(|&line| bits[line]).map(|line| 1 << line).sum()
 }
 
-fn run(seed: u64) {
+fn run(seed: u64, uses_clock: bool) {
     let mut random = Random(seed);
     let controller = Controller::new(64).unwrap();
-    let mut model = Model { last: [Event::Acknowledged; 64], is_masked: [false; 64] };
+    let mut model = Model {
+        last: [Event::Acknowledged; 64],
+        is_masked: [false; 64],
+        now: 0,
+        scheduled: Vec::new(),
+    };
     let mut sleepers: [Option<Sleeper>; 4] = Default::default();
     for step in 0..500 {
         let at = format!("seed {seed}, step {step}");
         let line = LINES[random.below(LINES.len())];
         let slot = &mut sleepers[random.below(4)];
-        match random.below(12) {
+        match random.below(if uses_clock { 28 } else { 12 }) {
             0 | 1 => {
                 controller.raise(line).unwrap();
                 model.last[usize::from(line)] = Event::Raised;
@@ -100,25 +162,55 @@ fn run(seed: u64) {
                 assert_eq!(controller.acknowledge(line), Ok(model.acknowledge(line.into())), "{at}")
             }
             6 => *slot = None,
+            12 | 13 => {
+                let time = model.now + random.below(10) as u64;
+                let period = (random.below(2) == 0).then(|| 1 + random.below(20) as u64);
+                match period {
+                    Some(period) => controller.schedule_repeating(line, time, period).unwrap(),
+                    None => controller.schedule(line, time).unwrap(),
+                }
+                model.scheduled.push((line, time, period));
+                if time == model.now {
+                    model.last[usize::from(line)] = Event::Raised;
+                }
+            }
+            14 => {
+                controller.cancel(line).unwrap();
+                model.scheduled.retain(|raise| raise.0 != line);
+            }
+            15..=20 => {
+                let target = model.now + random.below(20) as u64;
+                while model.now < target
+                    && !sleepers.iter().flatten().any(|s| model.could_end(s.kind))
+                {
+                    model.tick();
+                }
+                assert_eq!(controller.move_toward(target), Ok(model.now), "{at}");
+            }
             _ => {
-                let mut task = slot.take().map_or_else(|| Task::new(controller.wait()), |s| s.task);
+                let has_slept = slot.is_some();
+                let (mut task, kind) = slot.take().map(|s| (s.task, s.kind)).unwrap_or_else(|| {
+                    let kind = if uses_clock { random.kind(model.now) } else { Kind::Wait };
+                    (Task::new(sleep(&controller, kind)), kind)
+                });
                 if random.below(4) == 0 {
                     task.woken = Arc::default(); // The wait moves to another task.
                 }
                 let answer = task.poll();
-                assert_eq!(answer, model.deliver().map_or(Pending, Ready), "{at}");
+                assert_eq!(answer, model.poll(kind, has_slept), "{at}");
                 assert!(!task.is_woken(), "a wait woke its own task: {at}");
-                *slot = answer.is_pending().then_some(Sleeper { task, has_had_cause: false });
+                *slot = answer.is_pending().then_some(Sleeper { task, kind, has_had_cause: false });
             }
         }
 
-        let is_ready = model.lowest_ready().is_some();
-        for Sleeper { task, has_had_cause } in sleepers.iter_mut().flatten() {
-            *has_had_cause |= is_ready;
-            assert!(task.is_woken() || !is_ready, "a waiter sleeps through a line: {at}");
+        for Sleeper { task, kind, has_had_cause } in sleepers.iter_mut().flatten() {
+            let could_end = model.could_end(*kind);
+            *has_had_cause |= could_end;
+            assert!(task.is_woken() || !could_end, "a waiter oversleeps: {at}");
             assert!(!task.is_woken() || *has_had_cause, "a waiter was woken for nothing: {at}");
             assert!(task.wakes() <= 1, "a waiter was woken twice: {at}");
         }
+        assert_eq!(controller.now(), model.now, "{at}");
         let pending = word_of(model.last.map(|event| event != Event::Acknowledged));
         assert_eq!(controller.pending_word(), pending, "{at}");
         assert_eq!(controller.mask_word(), word_of(model.is_masked), "{at}");
@@ -127,5 +219,10 @@ fn run(seed: u64) {
 
 #[test]
 fn waiters_are_woken_and_given_lines_as_the_model_says() {
-    (1..=200).for_each(run);
+    (1..=200).for_each(|seed| run(seed, false));
+}
+
+#[test]
+fn the_clock_stops_and_wakes_tasks_as_the_model_says() {
+    (1..=500).for_each(|seed| run(seed, true));
 }
