@@ -76,6 +76,26 @@ fn raising_masking_and_acknowledging_keep_off_the_heap() {
 }
 
 #[test]
+fn scheduled_raises_and_simulated_waits_bring_no_heap_calls_into_those() {
+    let controller = Controller::new(8).unwrap();
+    for time in 1..100 {
+        controller.schedule(3, time).unwrap();
+        controller.schedule_repeating(3, time, time).unwrap();
+    }
+    controller.mask(3).unwrap();
+    let wait = Task::asleep(controller.wait_until_simulated(1000));
+    let pause = Task::asleep(controller.pause_until(1000));
+    controller.move_toward(500).unwrap();
+    let calls = heap_calls(|| {
+        controller.acknowledge(3).unwrap();
+        controller.raise(3).unwrap();
+        controller.unmask(3).unwrap();
+        controller.set_mask(u64::MAX);
+    });
+    assert_eq!((calls, wait.wakes(), pause.wakes()), (0, 1, 0));
+}
+
+#[test]
 fn acknowledging_keeps_off_the_heap_whatever_it_finds() {
     let controller = Controller::new(8).unwrap();
     controller.raise(3).unwrap();

@@ -60,6 +60,25 @@ fn a_thread_sleeps_until_its_real_deadline() {
     assert_eq!(sleep_on(wait, || ()), Wake::Timeout);
 }
 
+#[test]
+fn a_thread_sleeps_until_its_time_on_the_simulated_clock() {
+    let controller = Controller::new(8).unwrap();
+    let driver = async {
+        let wake = controller.wait_until_simulated(1).await;
+        // A ready line mustn't keep a pause awake.
+        controller.raise(3).unwrap();
+        controller.pause_until(2).await;
+        wake
+    };
+    let mover = || {
+        while controller.now() < 2 {
+            thread::sleep(BLOCKED_FOR);
+            controller.move_toward(controller.now() + 1).unwrap();
+        }
+    };
+    assert_eq!(sleep_on(driver, mover), Wake::Timeout);
+}
+
 /// The ticket's case 8.
 #[test]
 fn moving_the_clock_neither_wakes_a_thread_nor_passes_its_real_deadline() {

@@ -1,6 +1,9 @@
 //! Devices and drivers on threads of their own.
 
+mod support;
+
 use std::future::{poll_fn, Future};
+use std::panic::{catch_unwind, resume_unwind, AssertUnwindSafe};
 use std::pin::pin;
 use std::sync::atomic::{AtomicBool, Ordering::SeqCst};
 use std::sync::mpsc::{channel, Receiver};
@@ -9,6 +12,7 @@ use std::thread;
 use std::time::{Duration, Instant};
 
 use interrupts::{block_on, Acknowledgment, Controller, Wake};
+use support::Task;
 
 /// Only a lost interrupt takes this long.
 const PATIENCE: Duration = Duration::from_secs(30);
@@ -113,4 +117,66 @@ fn each_raise_reaches_one_driver_while_waits_time_out_and_are_dropped() {
         assert!(reports.unwrap().try_recv().is_err(), "a line was delivered twice");
     }
     assert_eq!(controller.pending_word(), 0);
+}
+
+/// Runs a test while two other threads keep moving the clock.
+fn with_movers(controller: &Controller, test: impl FnOnce()) {
+    let is_done = AtomicBool::new(false);
+    let outcome = thread::scope(|scope| {
+        for _ in 0..2 {
+            scope.spawn(|| {
+                let mut last = 0;
+                while !is_done.load(SeqCst) {
+                    // It's refused if another thread has got further.
+                    let now = controller.move_toward(last + 1000).unwrap_or_else(|late| late.now);
+                    assert!(now >= last, "the clock went back");
+                    last = now;
+                    thread::yield_now();
+                }
+            });
+        }
+        let outcome = catch_unwind(AssertUnwindSafe(test));
+        is_done.store(true, SeqCst);
+        outcome
+    });
+    outcome.unwrap_or_else(|panic| resume_unwind(panic))
+}
+
+/// Between its waits, the driver holds the clock with a pause that it doesn't poll again.
+#[test]
+fn threads_that_move_the_clock_neither_cause_a_timeout_nor_break_a_tie() {
+    let controller = &Controller::new(8).unwrap();
+    let mut hold = Task::asleep(controller.pause_until(100));
+    with_movers(controller, move || {
+        for round in 1..2000 {
+            let (start, deadline) = (round * 100, round * 100 + 100);
+            let is_tie = round % 2 == 0;
+            block_on(controller.pause_until(start));
+            assert_eq!(controller.now(), start);
+            controller.schedule(3, if is_tie { deadline } else { deadline - 1 }).unwrap();
+            let mut wait = pin!(controller.wait_until_simulated(deadline));
+            assert!(Task::new(wait.as_mut()).poll().is_pending());
+            drop(std::mem::replace(&mut hold, Task::asleep(controller.pause_until(deadline))));
+            if is_tie {
+                assert_eq!(block_on(wait), Wake::Timeout);
+                assert_eq!(block_on(controller.wait_until_simulated(deadline)), Wake::Line(3));
+            } else {
+                assert_eq!(block_on(wait), Wake::Line(3));
+            }
+        }
+    });
+}
+
+/// Now and then, a mover has brought the clock to the pause's time, but not yet woken the driver.
+#[test]
+fn a_run_finishes_while_other_threads_move_the_clock_too() {
+    let controller = &Controller::new(8).unwrap();
+    with_movers(controller, || {
+        let driver = async {
+            for _ in 0..200_000 {
+                controller.pause_until(controller.now() + 500).await;
+            }
+        };
+        assert_eq!(controller.run(u64::MAX, driver), Ok(()));
+    });
 }

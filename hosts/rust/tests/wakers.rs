@@ -11,7 +11,7 @@ use std::task::Waker;
 use std::thread;
 use std::time::Duration;
 
-use interrupts::{block_on, Acknowledgment, Controller};
+use interrupts::{block_on, Acknowledgment, Controller, Wake};
 use support::{poll_with, waker_with, Task, Use};
 
 /// Turns a deadlock into a failure.
@@ -250,4 +250,48 @@ fn a_waker_that_panics_does_not_keep_other_waiters_asleep() {
     assert!(catch_unwind(|| controller.raise(3)).is_err());
     assert!(waiters.iter().all(|(_, task)| task.is_woken()));
     assert_eq!(waiters[2].1.poll(), Ready(3));
+}
+
+#[test]
+fn a_waker_that_panics_in_a_move_stops_neither_the_move_nor_the_other_tasks() {
+    let controller = Controller::new(8).unwrap();
+    controller.schedule(3, 100).unwrap();
+    let (mut broken_wait, mut broken_pause) =
+        (pin!(controller.wait()), pin!(controller.pause_until(100)));
+    assert_eq!(poll_with(broken_wait.as_mut(), &broken_waker()), Pending);
+    assert_eq!(poll_with(broken_pause.as_mut(), &broken_waker()), Pending);
+    let (wait, pause) =
+        (Task::asleep(controller.wait()), Task::asleep(controller.pause_until(100)));
+    assert!(catch_unwind(|| controller.move_toward(200)).is_err());
+    assert_eq!((controller.now(), wait.wakes(), pause.wakes()), (100, 1, 1));
+}
+
+/// Each time it's used, the waker moves the clock as far as it can.
+#[test]
+fn a_simulated_wait_never_uses_its_waker_under_the_lock_or_lets_go_of_the_clock() {
+    without_deadlock(|| {
+        let controller = Controller::new(8).unwrap();
+        controller.schedule(3, 50).unwrap();
+        let mut wait = pin!(controller.wait_until_simulated(100));
+        assert_eq!(poll_with(wait.as_mut(), &waker_with(|_| ())), Pending);
+        let mover = controller.clone();
+        let waker = waker_with(move |_| _ = mover.move_toward(1000));
+        let mut pause = pin!(controller.pause_until(200));
+        assert_eq!(poll_with(pause.as_mut(), &waker), Pending);
+        assert_eq!(controller.now(), 50);
+        assert_eq!(poll_with(wait, &waker), Ready(Wake::Line(3)));
+        assert_eq!(controller.now(), 200);
+        assert_eq!(poll_with(pause, &waker), Ready(()));
+        assert_eq!(controller.now(), 1000);
+    });
+}
+
+#[test]
+fn a_waker_that_panics_as_it_is_dropped_does_not_cost_a_simulated_wait_its_line() {
+    let controller = Controller::new(8).unwrap();
+    controller.raise(3).unwrap();
+    let waker = waker_with(|how| assert!(how != Use::Drop, "this waker is broken"));
+    let answer = poll_with(pin!(controller.wait_until_simulated(100)), &waker);
+    std::mem::forget(waker);
+    assert_eq!(answer, Ready(Wake::Line(3)));
 }
