@@ -74,6 +74,19 @@ pub type Controller {
       if (old self).is_undelivered(line) { @is_undelivered(line) }
     }
   }
+  // **Never back.** Only a move changes the clock.
+  claim every method { @clock >= old @clock }
+  claim every method except [move_toward] { @clock == old @clock }
+  // Masking, acknowledging and moving neither cancel a future raise nor make one up.
+  claim every method except [schedule, cancel] {
+    every line in 0..64 {
+      every time: u64 {
+        if time > @clock {
+          @is_scheduled(line, time) == (old self).is_scheduled(line, time)
+        }
+      }
+    }
+  }
 
 spec fn Controller.is_pending(self, line: Int) -> Bool { has_bit(@pending, line) }
 
@@ -85,9 +98,39 @@ spec fn Controller.is_ready(self, line: Int) -> Bool {
   @is_pending(line) and not @is_masked(line) and @is_undelivered(line)
 }
 
+spec fn Controller.is_scheduled(self, line: Int, time: Int) -> Bool {
+  0 <= line < 64 and time > @clock and @schedules[line].is_due(time)
+}
+
+spec fn Controller.has_same_future(self, other: Controller) -> Bool {
+  every line in 0..64 {
+    every time: u64 { @is_scheduled(line, time) == other.is_scheduled(line, time) }
+  }
+}
+
+// They may differ in which past raises they've forgotten.
+spec fn Controller.is_same_as(self, other: Controller) -> Bool {
+  identical(other, Controller { ..self, schedules: other.schedules }) and @has_same_future(other)
+}
+
+// These two look ahead to `time`, supposing that nothing happens meanwhile but the clock's moving.
+spec fn Controller.is_raised_by(self, line: Int, time: Int) -> Bool {
+  any due: u64 { due <= time and @is_scheduled(line, due) }
+}
+
+pub spec fn Controller.has_ready_line_by(self, time: Int) -> Bool {
+  any line in 0..@line_count {
+    @is_ready(line) or not @is_masked(line) and @is_raised_by(line, time)
+  }
+}
+
 // Makes a controller whose lines are numbered from 0, with none pending and none masked.
 export fn Controller.new(line_count: LineCount) -> Controller {
   claim result.line_count == line_count and result.pending == 0 and result.mask == 0
+  claim result.clock == 0
+  claim every line in 0..64 {
+    every time: u64 { not result.is_scheduled(line, time) }
+  }
 
   Controller { line_count }
 }
@@ -223,12 +266,46 @@ export fn Controller.acknowledge(edit self, line: u8) -> Acknowledgment fails No
 }
 
 // Returns the simulated clock's time, in nanoseconds.
-export fn Controller.now(self) -> u64 { @clock }
+export fn Controller.now(self) -> u64 {
+  claim result == @clock
+
+  @clock
+}
 
 // Schedules a raise for a time on the clock, and with a period, for each period after that. One
 // that's due now happens at once.
 export fn Controller.schedule(edit self, line: u8, time: u64, period: u64?)
     fails NoSuchLine | ZeroPeriod | TimeHasPassed {
+  claim if line >= @line_count {
+    fails NoSuchLine
+  } else if period == 0 {
+    fails ZeroPeriod
+  } else if time < @clock {
+    fails TimeHasPassed
+  } else {
+    succeeds
+  }
+
+  claim if fails { identical(self, old self) }
+  claim @mask == old @mask
+  claim if succeeds {
+    every each in 0..64 {
+      is_raised = each == line and time == @clock
+      @is_pending(each) == ((old self).is_pending(each) or is_raised)
+        and @is_undelivered(each) == ((old self).is_undelivered(each) or is_raised)
+    }
+  }
+
+  claim if succeeds {
+    every each in 0..64 {
+      every due: u64 {
+        is_repeat = period is some(length) and due > time and (due - time) % length == 0
+        is_added = each == line and due > @clock and (due == time or is_repeat)
+        @is_scheduled(each, due) == ((old self).is_scheduled(each, due) or is_added)
+      }
+    }
+  }
+
   _ = @bit_of(line)
   repeat = period.map(length => Period.of(length) else fail ZeroPeriod {})
   if time < @clock { fail TimeHasPassed { time, now: @clock } }
@@ -241,6 +318,17 @@ export fn Controller.schedule(edit self, line: u8, time: u64, period: u64?)
 
 // Removes all of a line's future raises. It stays pending if it was.
 export fn Controller.cancel(edit self, line: u8) fails NoSuchLine {
+  claim fails == (line >= @line_count)
+  claim if fails { identical(self, old self) }
+  claim identical(self, Controller { ..old self, schedules: @schedules })
+  claim if succeeds {
+    every each in 0..64 {
+      every time: u64 {
+        @is_scheduled(each, time) == ((old self).is_scheduled(each, time) and each != line)
+      }
+    }
+  }
+
   _ = @bit_of(line)
   @schedules[line] = Schedule.new()
 }
@@ -250,11 +338,41 @@ export fn Controller.cancel(edit self, line: u8) fails NoSuchLine {
 // wait is under way, and `wakeup` is the earliest simulated deadline or pause's time.
 export fn Controller.move_toward(edit self, target: u64, is_line_awaited: Bool, wakeup: u64?) -> u64
     fails TimeHasPassed {
+  claim terminates
+  claim fails == (target < old @clock)
+  claim if fails { identical(self, old self) }
+  claim if succeeds { result == @clock and @clock <= target }
+  claim @mask == old @mask
+
+  // **Never early or late.** The raises that it makes are just those whose time it reaches.
+  claim every line in 0..@line_count {
+    is_raised = (old self).is_raised_by(line, @clock)
+    @is_pending(line) == ((old self).is_pending(line) or is_raised)
+      and @is_undelivered(line) == ((old self).is_undelivered(line) or is_raised)
+  }
+
+  // **Never too far.** It passes no moment when a wait or a pause could end.
+  claim if wakeup is some(time) { @clock <= max(time, old @clock) }
+  claim if is_line_awaited and @clock > old @clock { not (old self).has_ready_line_by(@clock - 1) }
+
+  // **Never stuck.** It only stops short for one that can end now.
+  claim if succeeds and @clock < target {
+    wakeup is some(time) and time <= @clock or is_line_awaited and @has_ready_line()
+  }
+
   if target < @clock { fail TimeHasPassed { time: target, now: @clock } }
 
   var stop = min(target, max(wakeup else target, @clock))
   if is_line_awaited { stop = min(stop, @first_ready_time() else stop) }
   for line in 0..@line_count {
+    invariant @line_count == old @line_count and @mask == old @mask and @clock == old @clock
+    invariant @has_same_future(old self)
+    invariant every each in 0..64 {
+      is_raised = each < line and (old self).is_raised_by(each, stop)
+      @is_pending(each) == ((old self).is_pending(each) or is_raised)
+        and @is_undelivered(each) == ((old self).is_undelivered(each) or is_raised)
+    }
+
     if @next_raise(line) is some(time) and time <= stop {
       @raise(line) catch _ { never }
     }
@@ -268,6 +386,19 @@ export fn Controller.move_toward(edit self, target: u64, is_line_awaited: Bool, 
 // when the wait began, but not one that came in its sleep. It's one call, so that no move can come
 // between reading the clock and taking a line.
 export fn Controller.step_wait(edit self, deadline: u64, has_slept: Bool) -> WaitStep {
+  claim identical(self, Controller { ..old self, undelivered: @undelivered })
+  claim (result is :sleep) == (@clock < deadline and not (old self).has_ready_line())
+  claim (result is :timeout)
+    == (@clock >= deadline and (has_slept or not (old self).has_ready_line()))
+  claim if result is :line(line) {
+    (old self).is_ready(line) and every lower in 0..line { not (old self).is_ready(lower) }
+  }
+
+  // It takes the line that it returns and no other, so a timeout takes none.
+  claim every each in 0..64 {
+    @is_undelivered(each) == ((old self).is_undelivered(each) and result != :line(u8(each)))
+  }
+
   has_come = @clock >= deadline
   if has_come and has_slept { return :timeout }
   if @deliver() is some(line) { return :line(line) }
@@ -276,9 +407,30 @@ export fn Controller.step_wait(edit self, deadline: u64, has_slept: Bool) -> Wai
 
 // Returns when a line will first be ready, if only the clock moves.
 fn Controller.first_ready_time(edit self) -> u64? {
+  claim (old self).is_same_as(self)
+  claim if @has_ready_line() { result == @clock }
+  claim if result is some(first) { first >= @clock and (old self).has_ready_line_by(first) }
+  claim every line in 0..@line_count {
+    every time: u64 {
+      if (old self).is_scheduled(line, time) and not @is_masked(line) {
+        result is some(first) and first <= time
+      }
+    }
+  }
+
   if @has_ready_line() { return @clock }
   var first: u64? = none
   for line in 0..@line_count {
+    invariant (old self).is_same_as(self)
+    invariant if first is some(time) { time >= @clock and (old self).has_ready_line_by(time) }
+    invariant every done in 0..line {
+      every time: u64 {
+        if (old self).is_scheduled(done, time) and not @is_masked(done) {
+          first is some(earliest) and earliest <= time
+        }
+      }
+    }
+
     if (@mask >> line) % 2 == 0 and @next_raise(line) is some(time) {
       first = min(time, first else time)
     }
@@ -290,6 +442,13 @@ fn Controller.first_ready_time(edit self) -> u64? {
 // Returns when a line is next raised, unless it's still owed, since a raise then changes nothing.
 fn Controller.next_raise(edit self, line: u8) -> u64? {
   require line < @line_count
+  claim (old self).is_same_as(self)
+  claim if result is some(next) { (old self).is_scheduled(line, next) }
+  claim every time: u64 {
+    if (old self).is_scheduled(line, time) and not @is_undelivered(line) {
+      result is some(next) and next <= time
+    }
+  }
 
   if (@undelivered >> line) % 2 == 1 { return none }
   @schedules[line].next_after(@clock)
