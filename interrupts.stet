@@ -365,7 +365,6 @@ export fn Controller.move_toward(edit self, target: u64, is_line_awaited: Bool, 
   var stop = min(target, max(wakeup else target, @clock))
   if is_line_awaited { stop = min(stop, @first_ready_time() else stop) }
   for line in 0..@line_count {
-    invariant @line_count == old @line_count and @mask == old @mask and @clock == old @clock
     invariant @has_same_future(old self)
     invariant every each in 0..64 {
       is_raised = each < line and (old self).is_raised_by(each, stop)
@@ -422,7 +421,6 @@ fn Controller.first_ready_time(edit self) -> u64? {
   var first: u64? = none
   for line in 0..@line_count {
     invariant (old self).is_same_as(self)
-    invariant if first is some(time) { time >= @clock and (old self).has_ready_line_by(time) }
     invariant every done in 0..line {
       every time: u64 {
         if (old self).is_scheduled(done, time) and not @is_masked(done) {

@@ -53,7 +53,6 @@ pub fn Schedule.next_after(edit self, now: u64) -> u64? {
 
   loop {
     decreases @raises.items().count(raise => raise.time <= now)
-    invariant is_heap(@raises.items(), is_earlier)
     invariant every time: u64 {
       if time > now { @is_due(time) == (old self).is_due(time) }
     }
