@@ -47,6 +47,54 @@ after the wait returned, and then gives `Acknowledgment::Discarded`.
 A wait runs on `block_on`, or on any other executor. Dropping a wait takes no line, so it's safe in
 a `select!`.
 
+## Testing on simulated time
+Each controller has a simulated clock, which counts nanoseconds from 0 to 2^64 - 1 and only changes
+when it's moved. A test of timing on it is exact, and doesn't wait for real time.
+
+```rust
+use interrupts::{Controller, Wake};
+
+const MICROSECOND: u64 = 1000;
+const MILLISECOND: u64 = 1000 * MICROSECOND;
+const SECOND: u64 = 1000 * MILLISECOND;
+
+/// The driver, which gives its device 1 ms to answer.
+async fn await_answer(controller: &Controller) -> Wake {
+    controller.wait_until_simulated(controller.now() + MILLISECOND).await
+}
+
+fn main() -> Result<(), Box<dyn std::error::Error>> {
+    let quick = Controller::new(8)?;
+    quick.schedule(3, 200 * MICROSECOND)?;
+    assert_eq!(quick.run(SECOND, await_answer(&quick))?, Wake::Line(3));
+    assert_eq!(quick.now(), 200 * MICROSECOND);
+
+    let slow = Controller::new(8)?;
+    slow.schedule(3, 2 * MILLISECOND)?;
+    assert_eq!(slow.run(SECOND, await_answer(&slow))?, Wake::Timeout);
+    assert_eq!(slow.now(), MILLISECOND);
+    Ok(())
+}
+```
+
+| Call | What it does |
+|-|-|
+| `now()` | Reads the clock. |
+| `schedule(line, time)` | Raises a line when the clock reaches that time, or at once if it's there now. |
+| `schedule_repeating(line, time, period)` | The same, and again after each period. |
+| `cancel(line)` | Removes all of the line's future raises. |
+| `wait_until_simulated(deadline).await` | Waits for a line, or gives `Wake::Timeout` once the clock reaches the deadline. |
+| `pause_until(time).await` | Sleeps until that time, to stand for time spent servicing. It ignores the lines. |
+| `move_toward(time)` | Moves the clock from any thread, and returns the time reached. |
+| `run(limit, driver)` | Runs a future on this thread, and moves the clock toward the limit whenever it's asleep. |
+
+The clock stops at the first moment when a wait or pause that's under way could end, and wakes its
+task. It goes no further while that holds, however late the task runs. So drop a wait that you've
+polled and no longer want.
+
+A run gives the driver's result, or `RunError::Unfinished` once the driver is asleep and the clock
+can go no further. It never waits for other threads or real time.
+
 ## Building
 You need Stet, cargo and cc, on Linux with glibc.
 
@@ -61,9 +109,11 @@ above, since in any other the generated Rust allocates.
 
 | Where | What |
 |-|-|
-| interrupts.stet | The controller |
-| waiting.stet | The wait and its deadline |
-| hosts/rust/src/ | The crate that you call, which adds a lock and wakes tasks |
+| interrupts.stet | The controller and its simulated clock |
+| schedule.stet | One line's scheduled raises |
+| proved.stet | A rule that holds across several calls |
+| waiting.stet | The wait with a real deadline, or none |
+| hosts/rust/src/ | The crate that you call, which adds a lock, wakes tasks and runs drivers |
 | hosts/rust/examples/uart.rs | A serial driver and its simulated device |
 | test/hosts.sh | Builds all that, and runs the Rust tests |
 
@@ -74,10 +124,22 @@ Of the controller:
   mask. After that, only another raise makes it ready.
 - Acknowledging clears that line's pending bit, leaves the other lines and the mask alone, and says
   when it discarded a raise.
-- A call that names a line is refused exactly when the controller lacks it, and then changes nothing.
+- A call is refused exactly when it names a line that the controller lacks, a period of 0 or a time
+  that has passed, and then changes nothing.
 - Raising, masking and acknowledging never allocate or free.
 
-Of the wait:
+Of the simulated clock:
+- It starts at 0, only a move changes it, and it never goes back.
+- Scheduling adds just the raise and the repeats that were asked for, and one that's due now happens
+  at once. Canceling removes just that line's future raises. Nothing else adds or removes any.
+- A move raises exactly the lines that have a raise due by the time that it reaches.
+- A move that's told of the waits and pauses under way passes no moment when one could end, and only
+  stops short of its target at such a moment.
+- A wait with a simulated deadline times out exactly when that has come and it has either slept or
+  found no line, and then takes none. Otherwise it takes the lowest ready line, if there is one.
+- If an unmasked line is due before a sleeping wait's deadline, no series of moves times it out.
+
+Of the wait with a real deadline, or none:
 - It asks the controller for a line before each sleep, takes at most one, and returns the one it took.
 - It only times out if it has a deadline and no time is left, and then it has taken no line.
 - It never asks for a longer sleep than the time that was left when it last checked. After a sleep
@@ -86,13 +148,15 @@ Of the wait:
   asks to sleep for all the time that's left, or for at least a year.
 - It fails only if it's canceled, or if its sleep gives a broken answer.
 
-The Stet code of both can't panic, unless memory runs out.
+The Stet code of all three can't panic, unless memory runs out.
 
 ## Where the proofs stop
 - The controller and the wait are proved apart. The Rust crate that joins them isn't proved.
-- The wait's proofs trust the Rust crate for the time that's left, and Stet's runtime for whether
-  it's canceled. They stop at the sleep that it asks for. That a sleep ends on time, or once a line
-  is ready, is only tested.
+- The clock's proofs trust the Rust crate to say which waits and pauses are under way, and whether a
+  wait has slept. Pauses and runs are all in Rust, and so is refusing a run's limit.
+- The real wait's proofs trust the Rust crate for the time that's left, and Stet's runtime for
+  whether it's canceled. They stop at the sleep that it asks for. That a sleep ends on time, or once
+  a line is ready, is only tested.
 - The Rust crate panics if a wait fails. It only cancels a wait that has been dropped, and its sleep
   has no answer to get wrong, so that shouldn't happen. It also panics if the machine has no stack,
   memory or thread left for a call, and passes on a panic in a waker that the call woke.
@@ -108,6 +172,15 @@ The Stet code of both can't panic, unless memory runs out.
   makes a poll. Deadlines up to 32 years off are waited out on that clock, and up to 20 ms on the
   real one.
 - A dropped wait takes no line.
+- A thread that's blocked on any wait or pause sleeps: it uses under 50 ms of processor time in
+  500 ms or more.
+- Every wait and pause holds the simulated clock until it ends or is dropped, and a move wakes just
+  those that could end. Random steps are compared with a model that counts each nanosecond, and
+  other threads move the clock while a driver waits.
+- A run ends as described above, and gives the same lines at the same times even if its thread is
+  held up in the middle of a wait.
+- Empty time and repeats that wake nobody cost next to nothing. The tests go up to a year of repeats
+  1 ns apart, 500,000 scheduled raises and 100,000 sleepers.
 - A waker may use the controller, drop its task, or wait for a thread that does. One that panics
   stops neither the controller nor the other waiters, and their deadlines still pass.
 - The Rust side of raising, masking and acknowledging keeps off the heap too, even while waiters

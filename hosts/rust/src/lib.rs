@@ -197,7 +197,7 @@ fn refusal<Reason>(error: Error<Reason>) -> Reason {
     error.failed_or_else(|stop| panic!("{STOPPED}: {stop}"))
 }
 
-/// Runs the README's example as a test.
+/// Runs the README's examples as tests.
 #[cfg(doctest)]
 #[doc = include_str!("../../../README.md")]
 struct Readme;
