@@ -59,6 +59,9 @@ On simulated time:
 - A wait or pause that could end holds the clock even if nobody polls it again, or it belongs to
   another thread. A run then ends unfinished, short of its limit.
 - A run may poll its driver when it hasn't been woken. One whose driver never sleeps never ends.
-- If another thread moves the clock past a run's limit, the run is unfinished once its driver sleeps.
+- If another thread moves the clock past a run's limit, the run ends once its driver sleeps.
+- Skipping any number of one raise's repeats takes one step. A line takes that step for each of its
+  repeating raises when it's scheduled again, or at the first move after it's delivered or
+  acknowledged.
 - An unknown line, a period of 0, and a raise, move or limit that's earlier than the clock are
   refused, and change nothing. If several apply, the first of those is the reason that's given.

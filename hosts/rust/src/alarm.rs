@@ -118,8 +118,8 @@ impl Alarms {
         Some(alarm.clone())
     }
 
-    /// Replaces or removes a waiter's alarm, whose causes are the same each time. Returns the alarms
-    /// that can now be freed.
+    /// Replaces or removes a waiter's alarm, whose causes are the same each time. Returns the
+    /// alarms that can now be freed.
     #[must_use = "they have to be dropped outside the lock"]
     pub(crate) fn replace(
         &mut self,

@@ -52,8 +52,8 @@ pub(crate) fn run<T>(
         // A move is only refused if another thread has taken the clock past the limit.
         let reached = controller.move_toward(limit).unwrap_or_else(|passed| passed.now);
 
-        // If the clock has moved at all, the driver is polled again even if it wasn't woken. Another
-        // thread may have moved it, and still be on its way to wake the driver.
+        // If the clock has moved at all, the driver is polled again even if it wasn't woken.
+        // Another thread may have moved it, and still be on its way to wake the driver.
         if !sleeper.take_wakeup() && reached.min(limit) <= now {
             return Err(RunError::Unfinished { now: reached });
         }

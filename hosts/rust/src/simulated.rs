@@ -1,7 +1,7 @@
 //! Waits and pauses that end at a time on the simulated clock.
 //!
-//! They need no timer, so they don't use the generated `wait`. Each poll looks at the controller and
-//! sets its alarm under one lock, so no move comes between the two.
+//! They need no timer, so they don't use the generated `wait`. Each poll looks at the controller
+//! and sets its alarm under one lock, so no move comes between the two.
 
 use std::future::poll_fn;
 use std::task::Poll;

@@ -1,4 +1,4 @@
-//! The whole crate against a plain model, with waits and pauses that begin, run and end in any order.
+//! The whole crate against a plain model, with waits and pauses that run in any order.
 
 mod support;
 
