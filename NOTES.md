@@ -15,14 +15,17 @@ None.
 6. A wait times out once its deadline passes, and never before. One that times out or is dropped
    takes no interrupt with it. A line that's ready when a wait begins beats a deadline that has
    passed, on either clock.
-7. Raising, masking and acknowledging never touch the heap.
+7. Raising, masking and acknowledging never touch the heap, even to start a follow-up.
 8. A thread that's blocked on a wait sleeps, and doesn't spin.
 9. The simulated clock never goes back, and never passes a moment when a wait or pause that's under
    way could end. So a slow machine never causes a simulated timeout.
 10. Every scheduled raise that isn't canceled has happened once the clock reaches its time, and none
     happens earlier.
-11. A run of the same driver and schedule, with no other threads or real deadlines, gives the same
-    lines at the same times, every time.
+11. A run of the same driver, schedule and follow-up delays, with no other threads or real
+    deadlines, gives the same lines at the same times, every time.
+12. A follow-up that isn't canceled happens once, exactly its delay after the acknowledgment that
+    started it.
+13. A line that has never had a follow-up delay is only raised when I raise or schedule it.
 
 ## Other rules
 - A line that's raised several times before it's delivered is delivered once.
@@ -65,3 +68,13 @@ On simulated time:
   acknowledged.
 - An unknown line, a period of 0, and a raise, move or limit that's earlier than the clock are
   refused, and change nothing. If several apply, the first of those is the reason that's given.
+
+On follow-ups:
+- A follow-up is no longer to come once the clock reaches its time, delivered or not. So an
+  acknowledgment at that very moment starts the next.
+- An acknowledgment that starts none, because one is still to come, isn't made up for later.
+- A follow-up that would fall past the clock's end isn't started, so it holds up no other.
+- A follow-up that comes while the line's last raise is undelivered counts as one with that raise.
+- Giving a delay to a line that's already pending counts for its next acknowledgment.
+- Removing the delay of a line that has none does nothing, and isn't refused.
+- An unknown line, and then a delay of 0, are refused, and change nothing.
