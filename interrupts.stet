@@ -31,6 +31,16 @@ ZeroPeriod is Shown {
   fn text(self) -> Text { "a period has to be at least 1 ns" }
 }
 
+// How long after an acknowledgment a device raises its line again, in nanoseconds.
+type FollowUpDelay = u64 where it > 0
+
+// A follow-up that would come without any time passing.
+pub data ZeroDelay {}
+
+ZeroDelay is Shown {
+  fn text(self) -> Text { "a follow-up delay has to be at least 1 ns" }
+}
+
 // What acknowledging a line did.
 pub type Acknowledgment =
   // It cleared a line whose last raise had been delivered.
@@ -54,6 +64,10 @@ pub type Controller {
   // The simulated clock, in nanoseconds.
   clock: u64 = 0,
   schedules: [Schedule; 64] = [Schedule.new(); 64],
+  delays: [FollowUpDelay?; 64] = [none; 64],
+  // The time of each line's latest follow-up, or 0. It's still to come while that's after the
+  // clock. These aren't in `schedules`, since adding to one may allocate.
+  follow_ups: [u64; 64] = [0; 64],
 }
   claim every line in 0..64 {
     if @is_pending(line) { line < @line_count }
@@ -77,8 +91,8 @@ pub type Controller {
   // **Never back.** Only a move changes the clock.
   claim every method { @clock >= old @clock }
   claim every method except [move_toward] { @clock == old @clock }
-  // Masking, acknowledging and moving neither cancel a future raise nor make one up.
-  claim every method except [schedule, cancel] {
+  // Masking, moving and changing a delay neither cancel a future raise nor make one up.
+  claim every method except [schedule, cancel, acknowledge] {
     every line in 0..64 {
       every time: u64 {
         if time > @clock {
@@ -87,6 +101,8 @@ pub type Controller {
       }
     }
   }
+  claim every method except [set_follow_up_delay] { identical(@delays, old @delays) }
+  claim every method except [acknowledge, cancel] { identical(@follow_ups, old @follow_ups) }
 
 spec fn Controller.is_pending(self, line: Int) -> Bool { has_bit(@pending, line) }
 
@@ -99,7 +115,16 @@ spec fn Controller.is_ready(self, line: Int) -> Bool {
 }
 
 spec fn Controller.is_scheduled(self, line: Int, time: Int) -> Bool {
-  0 <= line < 64 and time > @clock and @schedules[line].is_due(time)
+  0 <= line < 64 and time > @clock and (@schedules[line].is_due(time) or @follow_ups[line] == time)
+}
+
+// The time of the line's follow-up, if one is still to come.
+spec fn Controller.follow_up(self, line: Int) -> u64? {
+  if 0 <= line < 64 and @follow_ups[line] > @clock { @follow_ups[line] } else { none }
+}
+
+spec fn Controller.delay(self, line: Int) -> u64? {
+  if 0 <= line < 64 and @delays[line] is some(delay) { delay } else { none }
 }
 
 spec fn Controller.has_same_future(self, other: Controller) -> Bool {
@@ -128,6 +153,10 @@ pub spec fn Controller.has_ready_line_by(self, time: Int) -> Bool {
 export fn Controller.new(line_count: LineCount) -> Controller {
   claim result.line_count == line_count and result.pending == 0 and result.mask == 0
   claim result.clock == 0
+  claim every line in 0..64 {
+    result.delay(line) is none and result.follow_up(line) is none
+  }
+
   claim every line in 0..64 {
     every time: u64 { not result.is_scheduled(line, time) }
   }
@@ -238,11 +267,13 @@ export fn Controller.deliver(edit self) -> u8? {
   u8(line)
 }
 
-// Clears a line's pending bit, whether or not it's masked or has been delivered.
+// Clears a line's pending bit, whether or not it's masked or has been delivered. If it was pending
+// and has a follow-up delay, that starts a follow-up, unless one is still to come.
 export fn Controller.acknowledge(edit self, line: u8) -> Acknowledgment fails NoSuchLine {
   claim never allocates
   claim never frees
   claim fails == (line >= @line_count)
+  claim if fails { identical(self, old self) }
   claim @mask == old @mask
   claim every each in 0..64 {
     if succeeds and each == line {
@@ -257,12 +288,56 @@ export fn Controller.acknowledge(edit self, line: u8) -> Acknowledgment fails No
   claim if succeeds { (result is :discarded) == (old self).is_undelivered(line) }
   claim if succeeds { (result is :not_pending) == not (old self).is_pending(line) }
 
+  // **One job at a time.** It starts a follow-up just when it should, and moves none.
+  claim every each in 0..64 {
+    is_answered =
+      each == line and (old self).is_pending(each) and (old self).follow_up(each) is none
+    if is_answered and @delay(each) is some(delay) and @clock + delay <= u64.max_value() {
+      @follow_up(each) is some(time) and time == @clock + delay
+    } else {
+      @follow_up(each) == (old self).follow_up(each)
+    }
+  }
+
+  // It cancels no future raise, and makes up none but that follow-up.
+  claim every each in 0..64 {
+    every time: u64 {
+      @is_scheduled(each, time) == ((old self).is_scheduled(each, time) or @follow_up(each) == time)
+    }
+  }
+
   bit = @bit_of(line)
   if (@pending & bit) == 0 { return :not_pending }
   was_delivered = (@undelivered & bit) == 0
   @pending &= ~bit
   @undelivered &= ~bit
+  if @delays[line] is some(delay) and @follow_ups[line] <= @clock {
+    if @clock.checked_add(delay) is some(time) { @follow_ups[line] = time }
+  }
+
   if was_delivered { :cleared } else { :discarded }
+}
+
+// Sets or removes the time from a line's acknowledgment to its follow-up. One that has started is
+// left as it is.
+export fn Controller.set_follow_up_delay(edit self, line: u8, delay: u64?)
+    fails NoSuchLine | ZeroDelay {
+  claim if line >= @line_count {
+    fails NoSuchLine
+  } else if delay == 0 {
+    fails ZeroDelay
+  } else {
+    succeeds
+  }
+
+  claim if fails { identical(self, old self) }
+  claim identical(self, Controller { ..old self, delays: @delays })
+  claim every each in 0..64 {
+    @delay(each) == if succeeds and each == line { delay } else { (old self).delay(each) }
+  }
+
+  _ = @bit_of(line)
+  @delays[line] = delay.map(length => FollowUpDelay.of(length) else fail ZeroDelay {})
 }
 
 // Returns the simulated clock's time, in nanoseconds.
@@ -316,11 +391,16 @@ export fn Controller.schedule(edit self, line: u8, time: u64, period: u64?)
   if time == @clock { @raise(line) }
 }
 
-// Removes all of a line's future raises. It stays pending if it was.
+// Removes all of a line's future raises, including a follow-up. It stays pending if it was, and
+// keeps its follow-up delay.
 export fn Controller.cancel(edit self, line: u8) fails NoSuchLine {
   claim fails == (line >= @line_count)
   claim if fails { identical(self, old self) }
-  claim identical(self, Controller { ..old self, schedules: @schedules })
+  claim identical(self, Controller { ..old self, schedules: @schedules, follow_ups: @follow_ups })
+  claim every each in 0..64 {
+    @follow_up(each) == if succeeds and each == line { none } else { (old self).follow_up(each) }
+  }
+
   claim if succeeds {
     every each in 0..64 {
       every time: u64 {
@@ -331,6 +411,7 @@ export fn Controller.cancel(edit self, line: u8) fails NoSuchLine {
 
   _ = @bit_of(line)
   @schedules[line] = Schedule.new()
+  @follow_ups[line] = 0
 }
 
 // Moves the clock toward `target`, makes the raises that fall due, and returns the time reached.
@@ -449,7 +530,9 @@ fn Controller.next_raise(edit self, line: u8) -> u64? {
   }
 
   if (@undelivered >> line) % 2 == 1 { return none }
-  @schedules[line].next_after(@clock)
+  next = @schedules[line].next_after(@clock)
+  follow_up = @follow_ups[line]
+  if follow_up > @clock { min(follow_up, next else follow_up) } else { next }
 }
 
 fn Controller.ready_word(self) -> u64 { @undelivered & ~@mask }

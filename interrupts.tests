@@ -22,6 +22,10 @@ test "a line that the controller doesn't have is refused, and nothing changes" {
   expect controller.unmask(line) fails NoSuchLine { .. }
   expect controller.schedule(line, 0, none) fails NoSuchLine { .. }
   expect controller.cancel(line) fails NoSuchLine { .. }
+  for delay in [none, some(u64(0)), some(100)] {
+    expect controller.set_follow_up_delay(line, delay) fails NoSuchLine { .. }
+  }
+
   expect controller == Controller.new(line_count)
 }
 
@@ -114,6 +118,46 @@ test "a raise on a sleeping wait's deadline is left for the next wait" {
   expect controller.step_wait(1000, has_slept: false) == :timeout
 }
 
+test "a delay of 0 is refused, and the line keeps the delay that it had" {
+  var controller = Controller.new(8)
+  controller.set_follow_up_delay(3, 100)
+  before = copy controller
+  expect controller.set_follow_up_delay(3, 0) fails ZeroDelay {}
+  expect controller == before
+}
+
+expect "{ZeroDelay {}}" == "a follow-up delay has to be at least 1 ns"
+
+test "a follow-up is timed from its acknowledgment, and a later one doesn't move it" {
+  var controller = Controller.new(8)
+  controller.raise(3)
+  controller.set_follow_up_delay(3, 100)
+  expect controller.move_toward(30, false, none) == 30
+  expect controller.acknowledge(3) == :discarded
+  expect controller.move_toward(129, true, none) == 129
+  controller.raise(3)
+  expect controller.acknowledge(3) == :discarded
+  expect controller.move_toward(5000, true, none) == 130
+  expect controller.deliver() == 3
+  expect controller.move_toward(5000, true, none) == 5000
+}
+
+test "a follow-up that would fall past the clock's end isn't started, and holds up no other" {
+  clock_end = u64.max_value()
+  var controller = Controller.new(8)
+  expect controller.move_toward(1, false, none) == 1
+  for delay in [clock_end, clock_end - 1] {
+    controller.set_follow_up_delay(3, delay)
+    controller.raise(3)
+    expect controller.acknowledge(3) == :discarded
+  }
+
+  expect controller.move_toward(clock_end - 1, true, none) == clock_end - 1
+  expect controller.deliver() is none
+  expect controller.move_toward(clock_end, true, none) == clock_end
+  expect controller.deliver() == 3
+}
+
 // The model keeps each line's history, and works out its state from that whenever it's asked.
 type Event = raised | delivered | acknowledged
 
@@ -122,6 +166,9 @@ type ModelLine {
   is_masked: Bool = false,
   // The time and the period of each raise that was scheduled.
   scheduled: List<(u64, u64?)> = [],
+  delay: u64? = none,
+  // The nanoseconds that are left of its device's job, if it's doing one.
+  job: u64? = none,
 }
 
 // Makes the raises that are due at one moment.
@@ -132,6 +179,9 @@ fn ModelLine.tick(edit self, now: u64) {
       if raise.1 is some(period) { raise.0 += period }
     }
   }
+
+  if @job == 1 { @history.push(:raised) }
+  @job = if @job is some(left) and left > 1 { left - 1 } else { none }
 }
 
 fn ModelLine.is_pending(self) -> Bool { @history.last() is some(:raised | :delivered) }
@@ -154,6 +204,7 @@ type Step =
   | deliver
   | schedule(Choice, Delay, Delay?)
   | cancel(Choice)
+  | set_delay(Choice, Delay?)
   | move(Delay, Bool, Delay?)
 
 test "a controller agrees with a history of each line" (steps: List<Step>) {
@@ -177,15 +228,16 @@ test "a controller agrees with a history of each line" (steps: List<Step>) {
         for line in 0..64 { model[line].is_masked = (word >> line) % 2 == 1 }
       }
       :acknowledge(choice) => {
-        edit history = model[sample_lines[choice]].history
-        expected: Acknowledgment = match history.last() else :acknowledged {
+        edit line = model[sample_lines[choice]]
+        expected: Acknowledgment = match line.history.last() else :acknowledged {
           :raised => :discarded
           :delivered => :cleared
           :acknowledged => :not_pending
         }
 
         expect controller.acknowledge(sample_lines[choice]) == expected
-        history.push(:acknowledged)
+        if line.is_pending() and line.job is none { line.job = line.delay }
+        line.history.push(:acknowledged)
       }
       :deliver => {
         lowest = model.find_where(line => line.can_wake())
@@ -205,6 +257,14 @@ test "a controller agrees with a history of each line" (steps: List<Step>) {
       :cancel(choice) => {
         controller.cancel(sample_lines[choice])
         model[sample_lines[choice]].scheduled.clear()
+        model[sample_lines[choice]].job = none
+      }
+      :set_delay(choice, some(0)) => {
+        expect controller.set_follow_up_delay(sample_lines[choice], 0) fails ZeroDelay {}
+      }
+      :set_delay(choice, delay) => {
+        controller.set_follow_up_delay(sample_lines[choice], delay)
+        model[sample_lines[choice]].delay = delay
       }
       :move(length, is_line_awaited, offset) => {
         target = now + length
