@@ -18,7 +18,9 @@ use alarm::{Alarms, Cause};
 pub use executor::{block_on, RunError};
 use stet_interrupts::stet::Error;
 pub use stet_interrupts::ControllerScheduleFailure as ScheduleError;
-pub use stet_interrupts::{stet::CallError, Acknowledgment, NoSuchLine, TimeHasPassed, ZeroPeriod};
+pub use stet_interrupts::ControllerSetFollowUpDelayFailure as DelayError;
+pub use stet_interrupts::{stet::CallError, Acknowledgment};
+pub use stet_interrupts::{NoSuchLine, TimeHasPassed, ZeroDelay, ZeroPeriod};
 pub use stet_waiting::Wake;
 
 /// The library is proved not to panic, so a call only stops for want of stack, memory or threads.
@@ -75,6 +77,7 @@ impl Controller {
     }
 
     /// Clears a line's pending bit, and says whether that discarded a raise that no wait returned.
+    /// If the line was pending, this may start a [follow-up](Self::set_follow_up_delay).
     pub fn acknowledge(&self, line: u8) -> Result<Acknowledgment, NoSuchLine> {
         self.change(|lines| lines.acknowledge(line)).map_err(refusal)
     }
@@ -135,7 +138,23 @@ impl Controller {
         self.change(|lines| lines.schedule(line, time, Some(period))).map_err(refusal)
     }
 
-    /// Removes all of a line's future raises. It stays pending if it was.
+    /// Has a line raised again `delay` after each acknowledgment that finds it pending, unless such
+    /// a follow-up is still to come. One that has started is left as it is.
+    pub fn set_follow_up_delay(&self, line: u8, delay: u64) -> Result<(), DelayError> {
+        self.change(|lines| lines.set_follow_up_delay(line, Some(delay))).map_err(refusal)
+    }
+
+    /// Removes a line's follow-up delay, if it has one. A follow-up that has started still comes.
+    pub fn remove_follow_up_delay(&self, line: u8) -> Result<(), NoSuchLine> {
+        let outcome = self.change(|lines| lines.set_follow_up_delay(line, None));
+        outcome.map_err(|error| match refusal(error) {
+            DelayError::NoSuchLine(reason) => reason,
+            DelayError::ZeroDelay(_) => unreachable!("no delay was refused as a delay of 0"),
+        })
+    }
+
+    /// Removes all of a line's future raises, including a follow-up. It stays pending if it was,
+    /// and keeps its follow-up delay.
     pub fn cancel(&self, line: u8) -> Result<(), NoSuchLine> {
         self.change(|lines| lines.cancel(line)).map_err(refusal)
     }
