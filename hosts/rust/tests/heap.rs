@@ -110,6 +110,25 @@ fn acknowledging_keeps_off_the_heap_whatever_it_finds() {
 }
 
 #[test]
+fn starting_a_follow_up_keeps_off_the_heap() {
+    let controller = Controller::new(64).unwrap();
+    (0..64).for_each(|line| controller.set_follow_up_delay(line, 100).unwrap());
+
+    // Those at 50 find a follow-up still to come, and the last would fall past the clock's end.
+    for (time, pending) in [(0, 0), (50, 0), (100, u64::MAX), (u64::MAX, u64::MAX)] {
+        assert_eq!(controller.move_toward(time), Ok(time));
+        assert_eq!(controller.pending_word(), pending);
+        let calls = heap_calls(|| {
+            for line in 0..64 {
+                controller.raise(line).unwrap();
+                controller.acknowledge(line).unwrap();
+            }
+        });
+        assert_eq!(calls, 0, "at {time} ns");
+    }
+}
+
+#[test]
 fn waking_a_driver_in_block_on_keeps_off_the_heap() {
     const ROUNDS: usize = 100;
     let controller = Controller::new(8).unwrap();

@@ -25,6 +25,9 @@ struct Model {
     now: u64,
     /// The line, the first time and the period of each raise that was scheduled.
     scheduled: Vec<(u8, u64, Option<u64>)>,
+    delays: [Option<u64>; 64],
+    /// The nanoseconds that are left of each device's job, if it's doing one.
+    jobs: [Option<u64>; 64],
 }
 
 impl Model {
@@ -39,6 +42,9 @@ impl Model {
     }
 
     fn acknowledge(&mut self, line: usize) -> Acknowledgment {
+        if self.last[line] != Event::Acknowledged && self.jobs[line].is_none() {
+            self.jobs[line] = self.delays[line];
+        }
         match std::mem::replace(&mut self.last[line], Event::Acknowledged) {
             Event::Raised => Acknowledgment::Discarded,
             Event::Delivered => Acknowledgment::Cleared,
@@ -54,6 +60,12 @@ impl Model {
             if self.now == first || period.is_some_and(repeats_now) {
                 self.last[usize::from(line)] = Event::Raised;
             }
+        }
+        for (job, last) in self.jobs.iter_mut().zip(&mut self.last) {
+            if *job == Some(1) {
+                *last = Event::Raised;
+            }
+            *job = job.map(|left| left - 1).filter(|&left| left > 0);
         }
     }
 
@@ -127,7 +139,16 @@ fn word_of(bits: [bool; 64]) -> u64 {
     (0..64).filter(|&line| bits[line]).map(|line| 1 << line).sum()
 }
 
-fn run(seed: u64, uses_clock: bool) {
+/// Which steps a run takes. Each of these includes those before it.
+#[derive(Clone, Copy, PartialEq)]
+enum Steps {
+    Lines = 12,
+    Clock = 28,
+    FollowUps = 34,
+}
+
+fn run(seed: u64, steps: Steps) {
+    let uses_clock = steps != Steps::Lines;
     let mut random = Random(seed);
     let controller = Controller::new(64).unwrap();
     let mut model = Model {
@@ -135,13 +156,15 @@ fn run(seed: u64, uses_clock: bool) {
         is_masked: [false; 64],
         now: 0,
         scheduled: Vec::new(),
+        delays: [None; 64],
+        jobs: [None; 64],
     };
     let mut sleepers: [Option<Sleeper>; 4] = Default::default();
     for step in 0..500 {
         let at = format!("seed {seed}, step {step}");
         let line = LINES[random.below(LINES.len())];
         let slot = &mut sleepers[random.below(4)];
-        match random.below(if uses_clock { 28 } else { 12 }) {
+        match random.below(steps as usize) {
             0 | 1 => {
                 controller.raise(line).unwrap();
                 model.last[usize::from(line)] = Event::Raised;
@@ -158,7 +181,7 @@ fn run(seed: u64, uses_clock: bool) {
                 model.is_masked = [(); 64].map(|()| random.below(2) == 0);
                 controller.set_mask(word_of(model.is_masked));
             }
-            5 => {
+            5 | 30.. => {
                 assert_eq!(controller.acknowledge(line), Ok(model.acknowledge(line.into())), "{at}")
             }
             6 => *slot = None,
@@ -177,6 +200,7 @@ fn run(seed: u64, uses_clock: bool) {
             14 => {
                 controller.cancel(line).unwrap();
                 model.scheduled.retain(|raise| raise.0 != line);
+                model.jobs[usize::from(line)] = None;
             }
             15..=20 => {
                 let target = model.now + random.below(20) as u64;
@@ -186,6 +210,14 @@ fn run(seed: u64, uses_clock: bool) {
                     model.tick();
                 }
                 assert_eq!(controller.move_toward(target), Ok(model.now), "{at}");
+            }
+            28 | 29 => {
+                let delay = (random.below(4) != 0).then(|| 1 + random.below(30) as u64);
+                match delay {
+                    Some(delay) => controller.set_follow_up_delay(line, delay).unwrap(),
+                    None => controller.remove_follow_up_delay(line).unwrap(),
+                }
+                model.delays[usize::from(line)] = delay;
             }
             _ => {
                 let has_slept = slot.is_some();
@@ -219,10 +251,15 @@ fn run(seed: u64, uses_clock: bool) {
 
 #[test]
 fn waiters_are_woken_and_given_lines_as_the_model_says() {
-    (1..=200).for_each(|seed| run(seed, false));
+    (1..=200).for_each(|seed| run(seed, Steps::Lines));
 }
 
 #[test]
 fn the_clock_stops_and_wakes_tasks_as_the_model_says() {
-    (1..=500).for_each(|seed| run(seed, true));
+    (1..=500).for_each(|seed| run(seed, Steps::Clock));
+}
+
+#[test]
+fn follow_ups_start_and_come_as_the_model_says() {
+    (1..=500).for_each(|seed| run(seed, Steps::FollowUps));
 }

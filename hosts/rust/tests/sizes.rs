@@ -65,3 +65,22 @@ fn each_of_many_sleepers_is_woken_at_its_own_time() {
         }
     });
 }
+
+#[test]
+fn half_a_million_follow_ups_on_64_lines_each_come_at_their_time() {
+    in_good_time(|controller| {
+        for line in 0..64 {
+            controller.set_follow_up_delay(line, 64).unwrap();
+            controller.schedule(line, line.into()).unwrap();
+        }
+        let driver = async {
+            for time in 0..500_000 {
+                let line = (time % 64) as u8;
+                assert_eq!(controller.wait_until_simulated(u64::MAX).await, Wake::Line(line));
+                assert_eq!(controller.now(), time);
+                controller.acknowledge(line).unwrap();
+            }
+        };
+        assert_eq!(controller.run(u64::MAX, driver), Ok(()));
+    });
+}

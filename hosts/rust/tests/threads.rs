@@ -7,6 +7,7 @@ use std::panic::{catch_unwind, resume_unwind, AssertUnwindSafe};
 use std::pin::pin;
 use std::sync::atomic::{AtomicBool, Ordering::SeqCst};
 use std::sync::mpsc::{channel, Receiver};
+use std::sync::Barrier;
 use std::task::Poll;
 use std::thread;
 use std::time::{Duration, Instant};
@@ -179,4 +180,29 @@ fn a_run_finishes_while_other_threads_move_the_clock_too() {
         };
         assert_eq!(controller.run(u64::MAX, driver), Ok(()));
     });
+}
+
+#[test]
+fn threads_that_change_a_delay_and_acknowledge_at_once_start_one_follow_up() {
+    const DELAYS: [u64; 4] = [100, 200, 300, 400];
+    for _ in 0..500 {
+        let controller = &Controller::new(8).unwrap();
+        let start = &Barrier::new(DELAYS.len());
+        thread::scope(|scope| {
+            for delay in DELAYS {
+                scope.spawn(move || {
+                    start.wait();
+                    for _ in 0..20 {
+                        controller.set_follow_up_delay(3, delay).unwrap();
+                        controller.raise(3).unwrap();
+                        controller.acknowledge(3).unwrap();
+                    }
+                });
+            }
+        });
+        let wait = || controller.run(1000, controller.wait_until_simulated(1000));
+        assert_eq!(wait(), Ok(Wake::Line(3)));
+        assert!(DELAYS.contains(&controller.now()));
+        assert_eq!(wait(), Ok(Wake::Timeout));
+    }
 }
