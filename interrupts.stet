@@ -104,7 +104,7 @@ pub type Controller {
   claim every method except [set_follow_up_delay] { identical(@delays, old @delays) }
   claim every method except [acknowledge, cancel] { identical(@follow_ups, old @follow_ups) }
 
-spec fn Controller.is_pending(self, line: Int) -> Bool { has_bit(@pending, line) }
+pub spec fn Controller.is_pending(self, line: Int) -> Bool { has_bit(@pending, line) }
 
 spec fn Controller.is_masked(self, line: Int) -> Bool { has_bit(@mask, line) }
 
@@ -114,12 +114,12 @@ spec fn Controller.is_ready(self, line: Int) -> Bool {
   @is_pending(line) and not @is_masked(line) and @is_undelivered(line)
 }
 
-spec fn Controller.is_scheduled(self, line: Int, time: Int) -> Bool {
+pub spec fn Controller.is_scheduled(self, line: Int, time: Int) -> Bool {
   0 <= line < 64 and time > @clock and (@schedules[line].is_due(time) or @follow_ups[line] == time)
 }
 
 // The time of the line's follow-up, if one is still to come.
-spec fn Controller.follow_up(self, line: Int) -> u64? {
+pub spec fn Controller.follow_up(self, line: Int) -> u64? {
   if 0 <= line < 64 and @follow_ups[line] > @clock { @follow_ups[line] } else { none }
 }
 

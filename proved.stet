@@ -17,3 +17,43 @@ pub fn run_late(edit controller: Controller, deadline: u64, targets: [u64]) -> W
 
   controller.step_wait(deadline, has_slept: true)
 }
+
+// What a harness may do while a line's device is at work.
+pub type Meanwhile = move(u64) | set_mask(u64) | set_delay(u64?) | raise_and_acknowledge
+
+// **Once, and on time.** A line with nothing scheduled is given a delay, and acknowledged. After
+// any of those steps, it's pending just when that delay has passed, and has no other raise to come.
+pub fn await_follow_up(edit controller: Controller, line: u8, delay: u64, steps: [Meanwhile]) {
+  proved require controller.is_pending(line) and 0 < delay <= u64.max_value() - controller.now()
+  proved require every time: u64 { not controller.is_scheduled(line, time) }
+  claim succeeds
+  claim controller.is_pending(line) == (controller.now() >= (old controller).now() + delay)
+  claim every time: u64 {
+    if controller.is_scheduled(line, time) { time == (old controller).now() + delay }
+  }
+
+  due = controller.now() + delay
+  controller.set_follow_up_delay(line, delay)
+  _ = controller.acknowledge(line)
+  for step in steps {
+    invariant controller.is_pending(line) == (controller.now() >= due)
+    invariant if controller.now() < due {
+      controller.follow_up(line) == due and controller.is_scheduled(line, due)
+    }
+
+    invariant every time: u64 {
+      if controller.is_scheduled(line, time) { time == due }
+    }
+
+    match step {
+      :move(target) => _ = controller.move_toward(target, false, none) catch _ { continue }
+      :set_mask(word) => controller.set_mask(word)
+      :set_delay(other) => controller.set_follow_up_delay(line, other) catch _ { continue }
+      :raise_and_acknowledge => {
+        if controller.now() >= due { continue }
+        controller.raise(line)
+        _ = controller.acknowledge(line)
+      }
+    }
+  }
+}
