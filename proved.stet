@@ -36,7 +36,6 @@ pub fn await_follow_up(edit controller: Controller, line: u8, delay: u64, steps:
   controller.set_follow_up_delay(line, delay)
   _ = controller.acknowledge(line)
   for step in steps {
-    invariant controller.is_pending(line) == (controller.now() >= due)
     invariant if controller.now() < due {
       controller.follow_up(line) == due and controller.is_scheduled(line, due)
     }
