@@ -38,7 +38,7 @@ A line is *ready* if it's pending, unmasked, and hasn't been delivered since it 
 | `mask(line)`, `unmask(line)`, `set_mask(word)` | Change the mask. Bit n set means that line n is masked. |
 | `wait().await` | Sleeps until a line is ready, and returns the lowest that is. |
 | `wait_until(deadline).await` | The same, or `Wake::Timeout` once the deadline passes, in real time. |
-| `acknowledge(line)` | Clears the line's pending bit. |
+| `acknowledge(line)` | Clears the line's pending bit, which may start a [follow-up](#devices-that-answer-an-acknowledgment). |
 | `pending_word()`, `mask_word()` | Read the two words. |
 
 **Acknowledge a line before you service its device.** Acknowledging also clears a raise that came
@@ -82,7 +82,7 @@ fn main() -> Result<(), Box<dyn std::error::Error>> {
 | `now()` | Reads the clock. |
 | `schedule(line, time)` | Raises a line when the clock reaches that time, or at once if it's there now. |
 | `schedule_repeating(line, time, period)` | The same, and again after each period. |
-| `cancel(line)` | Removes all of the line's future raises. |
+| `cancel(line)` | Removes all of the line's future raises, including a follow-up. |
 | `wait_until_simulated(deadline).await` | Waits for a line, or gives `Wake::Timeout` once the clock reaches the deadline. |
 | `pause_until(time).await` | Sleeps until that time, to stand for time spent servicing. It ignores the lines. |
 | `move_toward(time)` | Moves the clock from any thread, and returns the time reached. |
@@ -94,6 +94,45 @@ polled and no longer want.
 
 A run gives the driver's result, or `RunError::Unfinished` once the driver is asleep and the clock
 can go no further. It never waits for other threads or real time.
+
+## Devices that answer an acknowledgment
+Many devices go at their driver's pace. Give a line a *follow-up delay*, in nanoseconds on the
+simulated clock, and it's raised again that long after it's acknowledged.
+
+```rust
+use interrupts::Controller;
+
+fn main() -> Result<(), Box<dyn std::error::Error>> {
+    // A transmitter that's ready now, and again 87 µs after each time that it's dealt with.
+    let controller = Controller::new(8)?;
+    controller.set_follow_up_delay(3, 87_000)?;
+    controller.raise(3)?;
+
+    let driver = async {
+        for time in [0, 97_000, 194_000] {
+            assert_eq!((controller.wait().await, controller.now()), (3, time));
+            controller.pause_until(time + 10_000).await;
+            controller.acknowledge(3).unwrap();
+        }
+    };
+    Ok(controller.run(1_000_000_000, driver)?)
+}
+```
+
+| Call | What it does |
+|-|-|
+| `set_follow_up_delay(line, delay)` | Sets or changes a line's delay. It refuses an unknown line, and then a delay of 0. |
+| `remove_follow_up_delay(line)` | Leaves the line with no delay, as it was at first. |
+
+Either can be called at any time, from any thread, and neither raises anything.
+
+- An acknowledgment starts a follow-up if the line was pending, even if it's masked or its raise is
+  discarded.
+- A device does one job at a time. While a line's follow-up is still to come, acknowledging the line
+  starts no other, and doesn't move it. The line's other scheduled raises go on beside it.
+- Once started, a follow-up is a scheduled raise like any other. Changing or removing the delay
+  leaves it as it is. `cancel` removes it, and keeps the delay.
+- One that would fall past the clock's end isn't started.
 
 ## Building
 You need Stet, cargo and cc, on Linux with glibc.
@@ -109,9 +148,9 @@ above, since in any other the generated Rust allocates.
 
 | Where | What |
 |-|-|
-| interrupts.stet | The controller and its simulated clock |
-| schedule.stet | One line's scheduled raises |
-| proved.stet | A rule that holds across several calls |
+| interrupts.stet | The controller, its simulated clock and its follow-ups |
+| schedule.stet | One line's scheduled raises, apart from its follow-up |
+| proved.stet | Rules that hold across several calls |
 | waiting.stet | The wait with a real deadline, or none |
 | hosts/rust/src/ | The crate that you call, which adds a lock, wakes tasks and runs drivers |
 | hosts/rust/examples/uart.rs | A serial driver and its simulated device |
@@ -124,20 +163,32 @@ Of the controller:
   mask. After that, only another raise makes it ready.
 - Acknowledging clears that line's pending bit, leaves the other lines and the mask alone, and says
   when it discarded a raise.
-- A call is refused exactly when it names a line that the controller lacks, a period of 0 or a time
-  that has passed, and then changes nothing.
+- A call is refused exactly when it names a line that the controller lacks, a period or a delay of
+  0, or a time that has passed, and then changes nothing.
 - Raising, masking and acknowledging never allocate or free.
 
 Of the simulated clock:
 - It starts at 0, only a move changes it, and it never goes back.
 - Scheduling adds just the raise and the repeats that were asked for, and one that's due now happens
-  at once. Canceling removes just that line's future raises. Nothing else adds or removes any.
+  at once. Canceling removes just that line's future raises. Acknowledging adds at most its
+  follow-up. Nothing else adds or removes any.
 - A move raises exactly the lines that have a raise due by the time that it reaches.
 - A move that's told of the waits and pauses under way passes no moment when one could end, and only
   stops short of its target at such a moment.
 - A wait with a simulated deadline times out exactly when that has come and it has either slept or
   found no line, and then takes none. Otherwise it takes the lowest ready line, if there is one.
 - If an unmasked line is due before a sleeping wait's deadline, no series of moves times it out.
+
+Of follow-ups:
+- A line has no delay at first. Only setting or removing its delay changes that, and doing so
+  changes nothing else.
+- An acknowledgment starts a follow-up exactly when the line was pending, has a delay and has no
+  follow-up still to come, and the time fits on the clock. It's due that delay later.
+- A follow-up is a scheduled raise, so all that's proved of moves and waits holds for it. Nothing
+  moves it, and only canceling its line removes it before its time.
+- If a line has nothing else scheduled, its follow-up makes it pending just when the delay has
+  passed, and leaves no raise to come. That holds through any series of moves, changes to the mask
+  or the delay, and raises that are acknowledged before it's due.
 
 Of the wait with a real deadline, or none:
 - It asks the controller for a line before each sleep, takes at most one, and returns the one it took.
@@ -148,7 +199,7 @@ Of the wait with a real deadline, or none:
   asks to sleep for all the time that's left, or for at least a year.
 - It fails only if it's canceled, or if its sleep gives a broken answer.
 
-The Stet code of all three can't panic, unless memory runs out.
+The Stet code of all these can't panic, unless memory runs out.
 
 ## Where the proofs stop
 - The controller and the wait are proved apart. The Rust crate that joins them isn't proved.
@@ -177,10 +228,12 @@ The Stet code of all three can't panic, unless memory runs out.
 - Every wait and pause holds the simulated clock until it ends or is dropped, and a move wakes just
   those that could end. Random steps are compared with a model that counts each nanosecond, and
   other threads move the clock while a driver waits.
+- From Rust, follow-ups start and wake their waiters as that model says. Threads that change a
+  line's delay and acknowledge it at once start just one.
 - A run ends as described above, and gives the same lines at the same times even if its thread is
   held up in the middle of a wait.
 - Empty time and repeats that wake nobody cost next to nothing. The tests go up to a year of repeats
-  1 ns apart, 500,000 scheduled raises and 100,000 sleepers.
+  1 ns apart, 500,000 scheduled raises, 500,000 follow-ups and 100,000 sleepers.
 - A waker may use the controller, drop its task, or wait for a thread that does. One that panics
   stops neither the controller nor the other waiters, and their deadlines still pass.
 - The Rust side of raising, masking and acknowledging keeps off the heap too, even while waiters
