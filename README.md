@@ -158,13 +158,14 @@ above, since in any other the generated Rust allocates.
 
 ## What's proved
 Of the controller:
-- It delivers a line whenever one is ready, and always the lowest, so never a masked one.
+- When a wait looks for a line, it gets the lowest that's ready, if any is. So it never gets a
+  masked one.
 - A raised line stays owed to a waiter until it's delivered or acknowledged, whatever happens to the
   mask. After that, only another raise makes it ready.
 - Acknowledging clears that line's pending bit, leaves the other lines and the mask alone, and says
   when it discarded a raise.
-- A call is refused exactly when it names a line that the controller lacks, a period or a delay of
-  0, or a time that has passed, and then changes nothing.
+- It refuses just these: an unknown line, a period or a delay of 0, and scheduling or moving to a
+  time that has passed. A refused call changes nothing.
 - Raising, masking and acknowledging never allocate or free.
 
 Of the simulated clock:
@@ -173,11 +174,12 @@ Of the simulated clock:
   at once. Canceling removes just that line's future raises. Acknowledging adds at most its
   follow-up. Nothing else adds or removes any.
 - A move raises exactly the lines that have a raise due by the time that it reaches.
-- A move that's told of the waits and pauses under way passes no moment when one could end, and only
-  stops short of its target at such a moment.
-- A wait with a simulated deadline times out exactly when that has come and it has either slept or
-  found no line, and then takes none. Otherwise it takes the lowest ready line, if there is one.
-- If an unmasked line is due before a sleeping wait's deadline, no series of moves times it out.
+- A move passes no moment when a wait or pause that's under way could end, and only stops short of
+  its target at such a moment.
+- A wait never times out before its simulated deadline. Once that has come, it times out and takes
+  no line, unless it's just beginning and a line is ready.
+- If an unmasked line is due before a sleeping wait's deadline, moves alone never time it out. It
+  can still time out if that line is masked, canceled, acknowledged or taken by another wait.
 
 Of follow-ups:
 - A line has no delay at first. Only setting or removing its delay changes that, and doing so
@@ -191,23 +193,24 @@ Of follow-ups:
   or the delay, and raises that are acknowledged before it's due.
 
 Of the wait with a real deadline, or none:
-- It asks the controller for a line before each sleep, takes at most one, and returns the one it took.
+- It looks for a line before each sleep, takes at most one, and returns the one that it took.
 - It only times out if it has a deadline and no time is left, and then it has taken no line.
 - It never asks for a longer sleep than the time that was left when it last checked. After a sleep
   it takes no line until it has seen that it isn't canceled, and that it still has time.
-- It doesn't spin on the lines or on the clock. Between two looks for a line it sleeps once, and
-  asks to sleep for all the time that's left, or for at least a year.
+- Between two looks for a line it asks to sleep once, for all the time that's left, or for at least
+  a year.
 - It fails only if it's canceled, or if its sleep gives a broken answer.
 
 The Stet code of all these can't panic, unless memory runs out.
 
 ## Where the proofs stop
-- The controller and the wait are proved apart. The Rust crate that joins them isn't proved.
+- The controller and the wait are proved apart. The Rust crate that joins them isn't proved, so
+  waking a task when its line or its time comes is only tested.
 - The clock's proofs trust the Rust crate to say which waits and pauses are under way, and whether a
   wait has slept. Pauses and runs are all in Rust, and so is refusing a run's limit.
 - The real wait's proofs trust the Rust crate for the time that's left, and Stet's runtime for
-  whether it's canceled. They stop at the sleep that it asks for. That a sleep ends on time, or once
-  a line is ready, is only tested.
+  whether it's canceled. They stop at the sleep that it asks for. That the sleep lasts until a line
+  is ready or its time is up, so that the wait neither spins nor ends late, is only tested.
 - The Rust crate panics if a wait fails. It only cancels a wait that has been dropped, and its sleep
   has no answer to get wrong, so that shouldn't happen. It also panics if the machine has no stack,
   memory or thread left for a call, and passes on a panic in a waker that the call woke.
