@@ -61,3 +61,111 @@ The first five are as NOTES.md says, but could hurt a user. Each was tried.
 - Calls and waits in a thread-local's destructor, during a panic, and on a 32 KB stack. On 16 KB,
   `Controller::new` is refused.
 - The refusals' messages, and 1,000 repeating raises beside a follow-up on one line.
+
+## 2027-01-07, second review, at e474d17
+Two more ways for `run` to give up on a correct driver, found from a Rust caller on release builds,
+on 4 cores. The bug above isn't fixed yet, and all three may have one cause. But neither of these
+has another thread raise or unmask a line, so a fix should be tried on each.
+
+### Bug: a run gives up on a driver with its own wakers when another thread moves the clock
+`FuturesUnordered` and the like give each task a waker, and only poll a task that's been woken. This
+is the smallest such wrapper.
+
+```rust
+struct Child(AtomicBool, Waker);
+
+impl std::task::Wake for Child {
+    fn wake(self: Arc<Self>) {
+        self.0.store(true, SeqCst);
+        self.1.wake_by_ref();
+    }
+}
+
+async fn when_woken<T>(task: impl Future<Output = T>) -> T {
+    let parent = poll_fn(|context| Poll::Ready(context.waker().clone())).await;
+    let child = Arc::new(Child(AtomicBool::new(true), parent));
+    let (mut task, waker) = (pin!(task), Waker::from(child.clone()));
+    poll_fn(|_| match child.0.swap(false, SeqCst) {
+        true => task.as_mut().poll(&mut Context::from_waker(&waker)),
+        false => Poll::Pending,
+    })
+    .await
+}
+
+let controller = Controller::new(8)?;
+// Meanwhile another thread loops: it sleeps for 100 µs, and calls
+// controller.move_toward(controller.now() + 1000).
+let outcome = controller.run(1_000_000_000, when_woken(async {
+    for _ in 0..5000 {
+        controller.pause_until(controller.now() + 1000).await;
+    }
+}));
+```
+
+**The right answer** is `Ok(())`. README.md lets any thread move the clock, and says that the clock
+wakes the task whose pause could end. The driver's pause is the only one under way, and the limit is
+over 100 times what it needs.
+
+**What it did:** 10 of 1,000 runs dropped the driver, with an answer such as
+`Err(Unfinished { now: 3835000 })`. Each time, the clock read just the time that the pause was for.
+
+- With a wrapper that keeps a queue of woken tasks, 48 of 1,000 failed, and 363 if the other thread
+  didn't sleep. Both wrappers were written for this review. The futures crate itself wasn't tried.
+- It also happens if the driver waits for a repeating raise (7 of 1,000).
+- None of 1,000 failed without the wrapper, without the moves, or on `block_on`.
+
+### Bug: a run gives up on a driver of two tasks when another thread sets an unrelated delay
+One task raises a line for the other. `join` polls both, every time that it's polled.
+
+```rust
+let controller = Controller::new(8)?;
+// Meanwhile another thread calls controller.set_follow_up_delay(5, 100) in a loop.
+let handler = async {
+    for _ in 0..5000 {
+        assert_eq!(controller.wait_until_simulated(controller.now() + 5000).await, Wake::Line(0));
+        controller.acknowledge(0).unwrap();
+    }
+};
+let device = async {
+    for _ in 0..5000 {
+        controller.pause_until(controller.now() + 1000).await;
+        controller.raise(0).unwrap();
+    }
+};
+let outcome = controller.run(1_000_000_000, join(handler, device));
+```
+
+**The right answer** is success. A delay can be set "at any time, from any thread", line 5 is never
+raised, and by NOTES.md's rule 1 a driver never sleeps through a line.
+
+**What it did:** 4 of 500 runs gave an answer such as `Err(Unfinished { now: 3363000 })`, with
+line 0 pending and unmasked.
+
+- It also happens if the thread masks line 5 (7 of 500), or moves the clock to where it is (2 of
+  500). None of 500 failed if it only read the clock.
+- It's rare if the thread sleeps for 100 µs between calls: 1 of 6,000 runs on a busy machine.
+
+### For the owner to decide
+These are as README.md or NOTES.md says, but could hurt a user. Each was tried.
+- **Two runs can't share a controller,** as two simulated cores might. With a driver on each of two
+  threads that only pauses 1,000 times, a run was unfinished in 987 of 1,000 tries.
+- **A run outruns a real deadline, with no warning.** A driver that gives its device 10 ms by
+  `wait_until` got `Line(3)` from a raise scheduled for 500 ms. So a test of a slow device passes.
+- **A busy line keeps a loop from its deadline.** With a raise every 1,000 ns, a driver that waits
+  until 10,000, acknowledges and pauses for 1,000 never timed out, and ran to the limit of 1 s.
+- **One blocked waker delays every controller's real deadlines,** so one test can fail another.
+  While a waker slept for 2 s, another controller's 20 ms wait took 2 s.
+
+### Tried, with nothing found
+- 170,000 runs of random drivers with up to five tasks, joins and selects, on 16 threads at once,
+  each with its own controller. All three kinds of wait gave the same lines at the same times.
+- 2.6 million raises to waits that moved between short-lived worker threads. Each came just once.
+- Real deadlines after idle gaps of up to 2 s, after a fork, under a flood of signals, and with no
+  file descriptors left. Also a 130 s deadline, 30,000 at once, and exiting in the middle of waits.
+- Heap calls in raising, masking and acknowledging: as the main thread's first call, after large
+  schedules and cancels, under contention, on a 16 KB stack and on a coroutine's. There were none.
+- Memory over 20 million cancels, 4 million waits that ended long before their deadlines, and 10
+  million polls of one wait. Also 5 million scheduled raises, 2 million ties, and 200,000
+  controllers at once.
+- README.md's build steps in a new clone, valgrind on the example, and callers built for debugging,
+  statically, and with LTO and `panic = "abort"`.
