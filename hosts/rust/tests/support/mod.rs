@@ -1,6 +1,8 @@
 // Each test program uses only some of this.
 #![allow(dead_code)]
 
+pub mod tasks;
+
 use std::future::Future;
 use std::mem::ManuallyDrop;
 use std::pin::Pin;

@@ -1,0 +1,183 @@
+//! Runs of good drivers, while other threads use the controller.
+
+mod support;
+
+use std::future::{poll_fn, Future};
+use std::panic::{catch_unwind, resume_unwind, AssertUnwindSafe};
+use std::pin::pin;
+use std::sync::atomic::{AtomicBool, Ordering::SeqCst};
+use std::sync::mpsc::channel;
+use std::task::Poll::Pending;
+use std::thread;
+use std::time::{Duration, Instant};
+
+use interrupts::{Controller, RunError, Wake};
+use support::tasks::{all, Style};
+use support::{poll_with, waker_with, Use, MILLISECOND, SECOND};
+
+type Call = fn(&Controller);
+
+/// slow/races.sh asks for more.
+fn runs() -> u64 {
+    std::env::var("RUNS").map_or(10, |runs| runs.parse().unwrap())
+}
+
+fn nap() {
+    thread::sleep(Duration::from_micros(100));
+}
+
+/// Runs a test while another thread keeps making a call.
+fn while_repeating<T>(mut call: impl FnMut() + Send, test: impl FnOnce() -> T) -> T {
+    let is_done = AtomicBool::new(false);
+    let outcome = thread::scope(|scope| {
+        scope.spawn(|| {
+            while !is_done.load(SeqCst) {
+                call();
+            }
+        });
+        let outcome = catch_unwind(AssertUnwindSafe(test));
+        is_done.store(true, SeqCst);
+        outcome
+    });
+    outcome.unwrap_or_else(|panic| resume_unwind(panic))
+}
+
+fn for_each_run(call: Call, test: impl Fn(&Controller)) {
+    for _ in 0..runs() {
+        let controller = Controller::new(8).unwrap();
+        while_repeating(|| call(&controller), || test(&controller));
+    }
+}
+
+#[test]
+fn a_run_finishes_while_another_thread_raises_a_line() {
+    let raise: Call = |controller| {
+        nap();
+        controller.raise(5).unwrap();
+    };
+    let raise_masked: Call = |controller| {
+        nap();
+        controller.mask(5).unwrap();
+        controller.raise(5).unwrap();
+        controller.unmask(5).unwrap();
+    };
+    for (call, has_deadline) in [(raise, true), (raise_masked, true), (raise, false)] {
+        for_each_run(call, |controller| {
+            controller.schedule_repeating(0, 1000, 1000).unwrap();
+            let driver = async {
+                while controller.now() < 10 * MILLISECOND {
+                    let wake = match has_deadline {
+                        true => controller.wait_until_simulated(controller.now() + 5000).await,
+                        false => Wake::Line(controller.wait().await),
+                    };
+                    let Wake::Line(line) = wake else { panic!("line 0 didn't come") };
+                    controller.acknowledge(line).unwrap();
+                }
+            };
+            assert_eq!(controller.run(SECOND, driver), Ok(()));
+            assert_eq!(controller.now(), 10 * MILLISECOND);
+        });
+    }
+}
+
+#[test]
+fn a_driver_with_its_own_wakers_finishes_while_another_thread_moves_the_clock() {
+    // A move is refused if the run has got further.
+    let busy: Call = |controller| _ = controller.move_toward(controller.now() + 1000);
+    let sleepy: Call = |controller| {
+        nap();
+        _ = controller.move_toward(controller.now() + 1000);
+    };
+    for (call, style) in [(busy, Style::Flags), (sleepy, Style::Flags), (busy, Style::Queue)] {
+        for_each_run(call, |controller| {
+            let task = async {
+                for _ in 0..5000 {
+                    controller.pause_until(controller.now() + 1000).await;
+                }
+            };
+            assert_eq!(controller.run(SECOND, all(style, vec![Box::pin(task)])), Ok(()));
+        });
+    }
+}
+
+#[test]
+fn a_driver_of_two_tasks_finishes_while_another_thread_touches_an_unrelated_line() {
+    let calls: [Call; 2] = [|c| c.set_follow_up_delay(5, 100).unwrap(), |c| c.mask(5).unwrap()];
+    for call in calls {
+        for_each_run(call, |controller| {
+            let handler = async {
+                for _ in 0..5000 {
+                    let wake = controller.wait_until_simulated(controller.now() + 5000).await;
+                    assert_eq!(wake, Wake::Line(0));
+                    controller.acknowledge(0).unwrap();
+                }
+            };
+            let device = async {
+                for _ in 0..5000 {
+                    controller.pause_until(controller.now() + 1000).await;
+                    controller.raise(0).unwrap();
+                }
+            };
+            let driver = all(Style::Join, vec![Box::pin(handler), Box::pin(device)]);
+            assert_eq!(controller.run(SECOND, driver), Ok(()));
+            assert_eq!(controller.now(), 5 * MILLISECOND);
+        });
+    }
+}
+
+/// Runs a driver that only polls its task once that's woken. As it first goes to sleep, another
+/// thread makes a call, and whichever thread wakes the task is held up as it begins to.
+fn run_with_a_late_wakeup(
+    controller: &Controller,
+    limit: u64,
+    task: impl Future,
+    call: Call,
+) -> Result<(), RunError> {
+    let (mut task, mut call) = (pin!(task), Some(call));
+    thread::scope(|scope| {
+        let held_up = poll_fn(|context| {
+            let Some(call) = call.take() else { return task.as_mut().poll(context).map(drop) };
+            let (own, (enter, entered)) = (context.waker().clone(), channel());
+            let waker = waker_with(move |how| {
+                if how == Use::Wake {
+                    enter.send(()).unwrap();
+                    thread::sleep(Duration::from_millis(50));
+                    own.wake_by_ref();
+                }
+            });
+            assert!(poll_with(task.as_mut(), &waker).is_pending());
+            scope.spawn(move || call(controller));
+            entered.recv().unwrap();
+            Pending
+        });
+        controller.run(limit, all(Style::Flags, vec![Box::pin(held_up)]))
+    })
+}
+
+#[test]
+fn a_run_waits_for_a_call_that_is_waking_its_driver() {
+    let calls: [Call; 5] = [
+        |c| c.raise(4).unwrap(),
+        |c| c.unmask(3).unwrap(),
+        |c| c.set_mask(0),
+        |c| c.schedule(4, 0).unwrap(),
+        |c| assert_eq!(c.move_toward(1000), Ok(100)),
+    ];
+    // The move ends the wait just at the first limit.
+    for (call, limit) in calls.into_iter().flat_map(|call| [(call, 100), (call, SECOND)]) {
+        let controller = Controller::new(8).unwrap();
+        controller.mask(3).unwrap();
+        controller.raise(3).unwrap();
+        let wait = controller.wait_until_simulated(100);
+        assert_eq!(run_with_a_late_wakeup(&controller, limit, wait, call), Ok(()));
+    }
+}
+
+/// No call wakes this one. The thread that keeps real deadlines does.
+#[test]
+fn a_run_waits_for_a_real_deadline_that_has_passed_to_wake_its_driver() {
+    let controller = Controller::new(8).unwrap();
+    controller.schedule(3, 50).unwrap();
+    let wait = controller.wait_until(Instant::now() + Duration::from_secs(1));
+    assert_eq!(run_with_a_late_wakeup(&controller, SECOND, wait, |_| ()), Ok(()));
+}
