@@ -6,7 +6,7 @@ use std::sync::Arc;
 use std::task::Poll::{self, Pending, Ready};
 
 use interrupts::{Acknowledgment, Controller, Wake};
-use support::Task;
+use support::{Random, Task};
 
 /// With only a few lines, random steps often name the same one.
 const LINES: [u8; 4] = [0, 1, 32, 63];
@@ -113,26 +113,10 @@ struct Sleeper<'a> {
     has_had_cause: bool,
 }
 
-/// Marsaglia's xorshift, so that a seed repeats its steps.
-struct Random(u64);
-
-impl Random {
-    fn word(&mut self) -> u64 {
-        self.0 ^= self.0 << 13;
-        self.0 ^= self.0 >> 7;
-        self.0 ^= self.0 << 17;
-        self.0
-    }
-
-    fn below(&mut self, limit: usize) -> usize {
-        (self.word() >> 32) as usize % limit
-    }
-
-    /// Some of these times have passed.
-    fn kind(&mut self, now: u64) -> Kind {
-        let time = (now + self.below(12) as u64).saturating_sub(2);
-        [Kind::Wait, Kind::WaitUntil(time), Kind::WaitUntil(time), Kind::Pause(time)][self.below(4)]
-    }
+/// Some of these times have passed.
+fn random_kind(random: &mut Random, now: u64) -> Kind {
+    let time = (now + random.below(12) as u64).saturating_sub(2);
+    [Kind::Wait, Kind::WaitUntil(time), Kind::WaitUntil(time), Kind::Pause(time)][random.below(4)]
 }
 
 fn word_of(bits: [bool; 64]) -> u64 {
@@ -222,7 +206,8 @@ fn run(seed: u64, steps: Steps) {
             _ => {
                 let has_slept = slot.is_some();
                 let (mut task, kind) = slot.take().map(|s| (s.task, s.kind)).unwrap_or_else(|| {
-                    let kind = if uses_clock { random.kind(model.now) } else { Kind::Wait };
+                    let kind =
+                        if uses_clock { random_kind(&mut random, model.now) } else { Kind::Wait };
                     (Task::new(sleep(&controller, kind)), kind)
                 });
                 if random.below(4) == 0 {

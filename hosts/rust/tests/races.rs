@@ -2,6 +2,7 @@
 
 mod support;
 
+use std::cell::RefCell;
 use std::future::{poll_fn, Future};
 use std::panic::{catch_unwind, resume_unwind, AssertUnwindSafe};
 use std::pin::pin;
@@ -12,8 +13,8 @@ use std::thread;
 use std::time::{Duration, Instant};
 
 use interrupts::{Controller, RunError, Wake};
-use support::tasks::{all, Style};
-use support::{poll_with, waker_with, Use, MILLISECOND, SECOND};
+use support::tasks::{all, all_with_lag, Job, Style};
+use support::{poll_with, waker_with, Random, Use, MILLISECOND, SECOND};
 
 type Call = fn(&Controller);
 
@@ -180,4 +181,72 @@ fn a_run_waits_for_a_real_deadline_that_has_passed_to_wake_its_driver() {
     controller.schedule(3, 50).unwrap();
     let wait = controller.wait_until(Instant::now() + Duration::from_secs(1));
     assert_eq!(run_with_a_late_wakeup(&controller, SECOND, wait, |_| ()), Ok(()));
+}
+
+/// Holds this thread up, now and then.
+fn lag() {
+    thread_local!(static RANDOM: RefCell<Random> = const { RefCell::new(Random(1)) });
+    if RANDOM.with_borrow_mut(|random| random.below(4)) == 0 {
+        nap();
+    }
+}
+
+/// Makes any call that changes the controller, but leaves line 0 alone.
+fn make_any_call(controller: &Controller, random: &mut Random) {
+    let (line, length) = (1 + random.below(2) as u8, 1 + random.below(200) as u64);
+    // Those with a time are refused if another thread has moved the clock past it.
+    let time = controller.now() + length - 1;
+    match random.below(13) {
+        0 | 1 => controller.raise(line).unwrap(),
+        2 => controller.mask(line).unwrap(),
+        3 => controller.unmask(line).unwrap(),
+        4 => controller.set_mask(2 * random.below(4) as u64),
+        5 => _ = controller.acknowledge(line).unwrap(),
+        6 => _ = controller.schedule(line, time),
+        7 => _ = controller.schedule_repeating(line, time, length),
+        8 => controller.cancel(line).unwrap(),
+        9 => controller.set_follow_up_delay(line, length).unwrap(),
+        10 => controller.remove_follow_up_delay(line).unwrap(),
+        _ => _ = controller.move_toward(time),
+    }
+}
+
+/// Draws a task of waits, pauses and calls, or a group of tasks. It ends if line 0 keeps coming.
+fn any_task<'a>(controller: &'a Controller, random: &mut Random, depth: u8) -> Job<'a> {
+    if depth > 0 {
+        let style = [Style::Join, Style::Flags, Style::Queue][random.below(3)];
+        let jobs = (0..=random.below(2)).map(|_| any_task(controller, random, depth - 1));
+        return all_with_lag(style, jobs.collect(), lag);
+    }
+    let mut random = Random(1 + random.below(1 << 30) as u64);
+    Box::pin(async move {
+        for _ in 0..20 {
+            let time = controller.now() + random.below(200) as u64;
+            let real_time = Instant::now() + Duration::from_micros(random.below(200) as u64);
+            match random.below(5) {
+                0 => _ = controller.wait().await,
+                1 => _ = controller.wait_until(real_time).await,
+                2 => _ = controller.wait_until_simulated(time).await,
+                3 => controller.pause_until(time).await,
+                _ => make_any_call(controller, &mut random),
+            }
+        }
+    })
+}
+
+#[test]
+fn any_good_driver_finishes_whatever_other_threads_call() {
+    for seed in 1..=20 * runs() {
+        let controller = &Controller::new(8).unwrap();
+        controller.schedule_repeating(0, 100, 100).unwrap();
+        let [one, other] = [seed << 20, seed << 40].map(Random).map(|mut random| {
+            move || {
+                make_any_call(controller, &mut random);
+                lag();
+            }
+        });
+        let driver = any_task(controller, &mut Random(seed << 30), (seed % 4) as u8);
+        let run = || controller.run(u64::MAX, driver);
+        assert_eq!(while_repeating(one, || while_repeating(other, run)), Ok(()), "seed {seed}");
+    }
 }

@@ -26,6 +26,22 @@ pub fn eventually(is_true: impl Fn() -> bool) -> bool {
     })
 }
 
+/// Marsaglia's xorshift, so that a seed repeats its steps.
+pub struct Random(pub u64);
+
+impl Random {
+    fn word(&mut self) -> u64 {
+        self.0 ^= self.0 << 13;
+        self.0 ^= self.0 >> 7;
+        self.0 ^= self.0 << 17;
+        self.0
+    }
+
+    pub fn below(&mut self, limit: usize) -> usize {
+        (self.word() >> 32) as usize % limit
+    }
+}
+
 /// A future that a test runs by hand, so that it can act between any two polls.
 pub struct Task<'a, T> {
     future: Pin<Box<dyn Future<Output = T> + Send + 'a>>,

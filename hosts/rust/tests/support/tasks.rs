@@ -23,9 +23,14 @@ pub enum Style {
 }
 
 /// Runs tasks until they've all ended.
-pub fn all<'a>(style: Style, jobs: Vec<Job<'a>>) -> Job<'a> {
+pub fn all(style: Style, jobs: Vec<Job>) -> Job {
+    all_with_lag(style, jobs, || ())
+}
+
+/// The same, but calls `lag` wherever a thread could be held up as it polls or wakes a task.
+pub fn all_with_lag(style: Style, jobs: Vec<Job>, lag: fn()) -> Job {
     let queue = Mutex::new((0..jobs.len()).collect());
-    let group = Arc::new(Group { style, queue, parent: Mutex::new(Waker::noop().clone()) });
+    let group = Arc::new(Group { style, lag, queue, parent: Mutex::new(Waker::noop().clone()) });
     let child = |index| Arc::new(Child { index, is_woken: true.into(), group: group.clone() });
     let children: Vec<_> = (0..jobs.len()).map(child).collect();
     let mut jobs: Vec<_> = jobs.into_iter().map(Some).collect();
@@ -42,6 +47,7 @@ pub fn all<'a>(style: Style, jobs: Vec<Job<'a>>) -> Job<'a> {
             let own = Waker::from(children[index].clone());
             let waker = if style == Style::Join { context.waker() } else { &own };
             jobs[index].take_if(|job| poll_with(job.as_mut(), waker).is_ready());
+            lag();
         }
         if jobs.iter().all(Option::is_none) {
             Poll::Ready(())
@@ -53,6 +59,7 @@ pub fn all<'a>(style: Style, jobs: Vec<Job<'a>>) -> Job<'a> {
 
 struct Group {
     style: Style,
+    lag: fn(),
     queue: Mutex<VecDeque<usize>>,
     parent: Mutex<Waker>,
 }
@@ -65,7 +72,9 @@ struct Child {
 
 impl Wake for Child {
     fn wake(self: Arc<Self>) {
+        (self.group.lag)();
         let was_woken = self.is_woken.swap(true, SeqCst);
+        (self.group.lag)();
         if self.group.style == Style::Queue {
             if was_woken {
                 return;
