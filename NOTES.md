@@ -26,6 +26,9 @@ None.
 12. A follow-up that isn't canceled happens once, exactly its delay after the acknowledgment that
     started it.
 13. A line that has never had a follow-up delay is only raised when I raise or schedule it.
+14. Whatever other threads call, a run never gives up short of its limit on a driver that sleeps,
+    and polls each wait and pause when it's woken, unless one outside the run holds the clock.
+15. A run never waits for a call that's yet to be made, or for a real deadline.
 
 ## Other rules
 - A line that's raised several times before it's delivered is delivered once.
@@ -40,8 +43,8 @@ None.
 - A wait that has gone to sleep, and resumes after its real deadline, times out even if its line was
   raised in time. That line is left for the next wait.
 - A timeout may come about a millisecond after its real deadline. It may be later by as long as its
-  thread was held up, or another wait's waker blocks, since one thread wakes them all for those
-  deadlines.
+  thread was held up. One thread wakes every wait for those deadlines, so another wait's waker that
+  blocks, or a long call on that wait's controller, delays it too.
 - If a waker panics, the change still happens and the other waiters are still woken. The panic then
   reaches whoever made the change, and the controller goes on working. If it was a real deadline
   that woke it, or it was being dropped, the panic is only printed.
@@ -62,7 +65,11 @@ On simulated time:
 - A wait or pause that could end holds the clock even if nobody polls it again, or it belongs to
   another thread. A run then ends unfinished, short of its limit.
 - A run may poll its driver when it hasn't been woken. One whose driver never sleeps never ends.
-- If another thread moves the clock past a run's limit, the run ends once its driver sleeps.
+- If another thread moves the clock past a run's limit, the run ends once its driver sleeps, and no
+  wakeup is on its way to it.
+- Before it gives up while a wait or pause could end, a run waits for the controller's wakers that
+  other threads are in, whichever task they wake. So a waker mustn't wait for another thread's run
+  on that controller to give up. It may start a run itself.
 - Skipping any number of one raise's repeats takes one step. A line takes that step for each of its
   repeating raises when it's scheduled again, or at the first move after it's delivered or
   acknowledged.

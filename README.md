@@ -93,7 +93,8 @@ task. It goes no further while that holds, however late the task runs. So drop a
 polled and no longer want.
 
 A run gives the driver's result, or `RunError::Unfinished` once the driver is asleep and the clock
-can go no further. It never waits for other threads or real time.
+can go no further. It may first wait for another thread to finish waking a task, but it never waits
+for a call that's yet to be made, or for a real deadline.
 
 ## Devices that answer an acknowledgment
 Many devices go at their driver's pace. Give a line a *follow-up delay*, in nanoseconds on the
@@ -155,6 +156,7 @@ above, since in any other the generated Rust allocates.
 | hosts/rust/src/ | The crate that you call, which adds a lock, wakes tasks and runs drivers |
 | hosts/rust/examples/uart.rs | A serial driver and its simulated device |
 | test/hosts.sh | Builds all that, and runs the Rust tests |
+| slow/races.sh | Gives the races between a run and other threads many more tries |
 
 ## What's proved
 Of the controller:
@@ -235,6 +237,10 @@ The Stet code of all these can't panic, unless memory runs out.
   line's delay and acknowledge it at once start just one.
 - A run ends as described above, and gives the same lines at the same times even if its thread is
   held up in the middle of a wait.
+- A run doesn't give up on a driver that polls its waits and pauses when they're woken, whatever
+  other threads call. Random drivers of up to eight tasks, with wakers of their own, are run while
+  two threads make random calls and are held up in those wakers. A run that waits for a waker
+  sleeps, and ends even if some call is always under way.
 - Empty time and repeats that wake nobody cost next to nothing. The tests go up to a year of repeats
   1 ns apart, 500,000 scheduled raises, 500,000 follow-ups and 100,000 sleepers.
 - A waker may use the controller, drop its task, or wait for a thread that does. One that panics

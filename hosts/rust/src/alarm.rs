@@ -2,12 +2,13 @@
 
 use std::collections::BTreeMap;
 use std::future::Future;
-use std::ops::Range;
+use std::ops::{Range, RangeInclusive};
 use std::panic::catch_unwind;
 use std::pin::Pin;
-use std::sync::atomic::{AtomicBool, Ordering::SeqCst};
-use std::sync::{Arc, MutexGuard};
+use std::sync::atomic::{AtomicBool, AtomicU64, AtomicUsize, Ordering::SeqCst};
+use std::sync::{Arc, Mutex, MutexGuard, Weak};
 use std::task::{Context, Poll, Wake, Waker};
+use std::thread::{self, Thread};
 
 use crate::{Controller, State};
 
@@ -15,25 +16,49 @@ use crate::{Controller, State};
 #[derive(Debug)]
 pub(crate) struct Alarm {
     task: Waker,
+    controller: Weak<Mutex<State>>,
+    /// How many of the controller's alarms were set before it.
+    number: AtomicU64,
+    /// This and `ringer` only change under the controller's lock, so a run sees every wakeup as
+    /// still to come, under way or over.
     is_set: AtomicBool,
+    /// The thread that's in the task's waker, or `NOBODY`.
+    ringer: AtomicUsize,
     /// While this is true, the generated crate's next wakeup clears it, and doesn't reach the task.
     is_polling: AtomicBool,
 }
 
 impl Alarm {
-    pub(crate) fn new(task: &Waker) -> Arc<Self> {
+    pub(crate) fn new(controller: &Controller, task: &Waker) -> Arc<Self> {
         Arc::new(Self {
             task: task.clone(),
+            controller: Arc::downgrade(&controller.0),
+            number: AtomicU64::new(0),
             is_set: AtomicBool::new(true),
+            ringer: AtomicUsize::new(NOBODY),
             is_polling: AtomicBool::new(false),
         })
     }
 
-    pub(crate) fn ring(&self) {
-        if self.is_set.swap(false, SeqCst) {
-            // It's woken by reference, since dropping a waker may free memory.
-            self.task.wake_by_ref();
+    /// Lets go of the lock, and wakes the task if the alarm is still set. Returns its waker's panic.
+    pub(crate) fn ring(
+        &self,
+        controller: &Controller,
+        state: MutexGuard<State>,
+    ) -> thread::Result<()> {
+        if !self.is_set.swap(false, SeqCst) {
+            return Ok(());
         }
+        self.ringer.store(this_thread(), SeqCst);
+        drop(state);
+
+        // It's woken by reference, since dropping a waker may free memory.
+        let outcome = catch_unwind(|| self.task.wake_by_ref());
+
+        let state = controller.lock();
+        self.ringer.store(NOBODY, SeqCst);
+        state.alarms.listeners.values().for_each(Thread::unpark);
+        outcome
     }
 
     /// Polls a call of the generated crate until it ends or sleeps. Stet's runtime yields if its
@@ -62,9 +87,21 @@ impl Alarm {
 impl Wake for Alarm {
     fn wake(self: Arc<Self>) {
         if !self.is_polling.swap(false, SeqCst) {
-            _ = catch_unwind(move || self.ring());
+            _ = catch_unwind(move || {
+                if let Some(controller) = self.controller.upgrade().map(Controller) {
+                    _ = self.ring(&controller, controller.lock());
+                }
+            });
         }
     }
+}
+
+const NOBODY: usize = 0;
+
+/// Tells this thread from the others. `thread::current` may allocate, which a raise mustn't.
+fn this_thread() -> usize {
+    thread_local!(static MARK: u8 = const { 0 });
+    MARK.with(|mark| std::ptr::from_ref(mark).addr())
 }
 
 /// What a waiter sleeps until.
@@ -86,6 +123,9 @@ pub(crate) struct Alarms {
     by_cause: BTreeMap<(Cause, u64), Arc<Alarm>>,
     retired: Vec<Arc<Alarm>>,
     next_waiter: u64,
+    next_alarm: u64,
+    /// The threads whose runs are asleep until an alarm has finished ringing.
+    listeners: BTreeMap<usize, Thread>,
 }
 
 impl Alarms {
@@ -96,6 +136,10 @@ impl Alarms {
 
     pub(crate) fn waiters_so_far(&self) -> Range<u64> {
         0..self.next_waiter
+    }
+
+    pub(crate) fn alarms_so_far(&self) -> Range<u64> {
+        0..self.next_alarm
     }
 
     pub(crate) fn is_line_awaited(&self) -> bool {
@@ -118,6 +162,30 @@ impl Alarms {
         Some(alarm.clone())
     }
 
+    /// Returns what stands between a run and giving up. `met` is the causes that have come, and
+    /// `numbers` covers the alarms that may be its driver's.
+    pub(crate) fn backlog(&self, met: RangeInclusive<Cause>, numbers: &Range<u64>) -> Backlog {
+        let counts = |alarm: &&Arc<Alarm>| numbers.contains(&alarm.number.load(SeqCst));
+        let due = self.by_cause.range((*met.start(), 0)..=(*met.end(), u64::MAX));
+        let mut due = due.map(|(_, alarm)| alarm).filter(counts).peekable();
+        if due.peek().is_none() {
+            return Backlog::Nothing;
+        }
+        if due.any(|alarm| alarm.is_set.load(SeqCst)) {
+            return Backlog::Unrung;
+        }
+
+        // Any alarm may matter, since an executor may drop a wakeup for a task that another is still
+        // waking. But a waker may itself be in a run, and runs mustn't wait for each other.
+        let all = self.by_cause.values().chain(&self.retired).filter(counts);
+        let mut ringers = all.map(|alarm| alarm.ringer.load(SeqCst)).filter(|&id| id != NOBODY);
+        if ringers.any(|id| id != this_thread() && !self.listeners.contains_key(&id)) {
+            Backlog::Ringing
+        } else {
+            Backlog::Nothing
+        }
+    }
+
     /// Replaces or removes a waiter's alarm, whose causes are the same each time. Returns the
     /// alarms that can now be freed.
     #[must_use = "they have to be dropped outside the lock"]
@@ -127,6 +195,10 @@ impl Alarms {
         causes: &[Cause],
         alarm: Option<&Arc<Alarm>>,
     ) -> Vec<Arc<Alarm>> {
+        if let Some(alarm) = alarm {
+            alarm.number.store(self.next_alarm, SeqCst);
+            self.next_alarm += 1;
+        }
         let mut replaced = None;
         for &cause in causes {
             replaced = match alarm {
@@ -144,6 +216,23 @@ impl Alarms {
         self.retired = held;
         unused
     }
+}
+
+/// The wakeups that have yet to reach the waits and pauses that could end.
+pub(crate) enum Backlog {
+    Nothing,
+    /// The call that has to ring an alarm hasn't got to it.
+    Unrung,
+    /// Another thread is still in a waker.
+    Ringing,
+}
+
+/// Lets go of the lock, and sleeps until an alarm has finished ringing or this thread is unparked.
+pub(crate) fn listen(controller: &Controller, mut state: MutexGuard<State>) {
+    state.alarms.listeners.insert(this_thread(), thread::current());
+    drop(state);
+    thread::park();
+    controller.lock().alarms.listeners.remove(&this_thread());
 }
 
 /// One wait's or pause's place among a controller's alarms, which it gives up when it's dropped.

@@ -11,6 +11,7 @@ use std::sync::Arc;
 use std::task::{Context, Poll, Wake, Waker};
 use std::thread::{self, Thread};
 
+use crate::alarm::{listen, Backlog};
 use crate::{Controller, TimeHasPassed};
 
 /// Runs a future on this thread, which sleeps whenever the future does.
@@ -45,19 +46,43 @@ pub(crate) fn run<T>(
         if let Poll::Ready(result) = driver.as_mut().poll(&mut Context::from_waker(&waker)) {
             return Ok(result);
         }
-        if sleeper.take_wakeup() {
-            continue;
+        if !sleeper.take_wakeup() {
+            now = idle(controller, limit, now, &sleeper)?;
         }
+    }
+}
 
+/// Moves the clock for a driver that's asleep, and returns its reading once the driver should be
+/// polled again. That's when it's been woken, or the clock has moved on from `before`.
+fn idle(
+    controller: &Controller,
+    limit: u64,
+    before: u64,
+    sleeper: &Sleeper,
+) -> Result<u64, RunError> {
+    let mut state = controller.lock();
+    // No later alarm is the driver's. Each of these rings once, so busy threads can't keep it here.
+    let alarms = state.alarms.alarms_so_far();
+    loop {
         // A move is only refused if another thread has taken the clock past the limit.
-        let reached = controller.move_toward(limit).unwrap_or_else(|passed| passed.now);
-
-        // If the clock has moved at all, the driver is polled again even if it wasn't woken.
-        // Another thread may have moved it, and still be on its way to wake the driver.
-        if !sleeper.take_wakeup() && reached.min(limit) <= now {
-            return Err(RunError::Unfinished { now: reached });
+        let now = state.move_toward(limit).unwrap_or_else(|passed| passed.now);
+        if now.min(limit) > before {
+            controller.wake_due(state, now);
+            sleeper.take_wakeup();
+            return Ok(now);
         }
-        now = reached;
+
+        // What holds the clock may be the driver's own wait, whose wakeup is on its way.
+        match state.alarms.backlog(state.causes_met(), &alarms) {
+            Backlog::Unrung => controller.wake_due(state, now),
+            Backlog::Ringing => listen(controller, state),
+            Backlog::Nothing if sleeper.take_wakeup() => return Ok(now),
+            Backlog::Nothing => return Err(RunError::Unfinished { now }),
+        }
+        if sleeper.take_wakeup() {
+            return Ok(now);
+        }
+        state = controller.lock();
     }
 }
 

@@ -10,7 +10,8 @@ mod simulated;
 mod waiter;
 
 use std::future::Future;
-use std::panic::{catch_unwind, resume_unwind};
+use std::ops::RangeInclusive;
+use std::panic::resume_unwind;
 use std::sync::{Arc, Mutex, MutexGuard, PoisonError};
 use std::time::Instant;
 
@@ -46,6 +47,17 @@ impl State {
 
     fn now(&self) -> u64 {
         self.lines.now().expect(STOPPED)
+    }
+
+    /// Returns the causes for which a wait or pause could end now.
+    fn causes_met(&self) -> RangeInclusive<Cause> {
+        let first = if self.has_ready_line() { Cause::Line } else { Cause::Time(0) };
+        first..=Cause::Time(self.now())
+    }
+
+    fn move_toward(&mut self, time: u64) -> Result<u64, TimeHasPassed> {
+        let Self { lines, alarms } = self;
+        lines.move_toward(time, alarms.is_line_awaited(), alarms.earliest_time()).map_err(refusal)
     }
 }
 
@@ -164,17 +176,15 @@ impl Controller {
     /// further while that holds.
     pub fn move_toward(&self, time: u64) -> Result<u64, TimeHasPassed> {
         let mut state = self.lock();
-        let State { lines, alarms } = &mut *state;
-        let reached = lines
-            .move_toward(time, alarms.is_line_awaited(), alarms.earliest_time())
-            .map_err(refusal)?;
-        self.wake_all(state, &[Cause::Line, Cause::Time(reached)]);
+        let reached = state.move_toward(time)?;
+        self.wake_due(state, reached);
         Ok(reached)
     }
 
     /// Runs a driver on this thread, and moves the clock toward `limit` whenever the driver is
     /// asleep. Once it's asleep and the clock can go no further, it's dropped, and the run is
-    /// unfinished. This never waits for other threads or real time.
+    /// unfinished. It may wait for another thread to finish waking a task, but never for a call
+    /// that's yet to be made, or for a real deadline.
     pub fn run<T>(&self, limit: u64, driver: impl Future<Output = T>) -> Result<T, RunError> {
         executor::run(self, limit, driver)
     }
@@ -186,6 +196,11 @@ impl Controller {
         result
     }
 
+    /// Wakes every wait and pause that could end. The clock has passed none of their times.
+    fn wake_due<'a>(&'a self, state: MutexGuard<'a, State>, now: u64) {
+        self.wake_all(state, &[Cause::Line, Cause::Time(now)]);
+    }
+
     /// Wakes those that sleep until one of `causes`. That's every wait while a line is ready, since
     /// any one may time out or be dropped before it takes the line. If a waker panics, the rest are
     /// still woken before the panic carries on.
@@ -195,8 +210,7 @@ impl Controller {
             let mut waiters = state.alarms.waiters_so_far();
             while cause != Cause::Line || state.has_ready_line() {
                 let Some(alarm) = state.alarms.next_set(cause, &mut waiters) else { break };
-                drop(state);
-                outcome = outcome.and(catch_unwind(|| alarm.ring()));
+                outcome = outcome.and(alarm.ring(self, state));
                 state = self.lock();
             }
         }

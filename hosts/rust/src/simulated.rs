@@ -38,7 +38,7 @@ async fn sleep<T>(
 ) -> T {
     let place = Place::new(controller, causes);
     poll_fn(|context| {
-        let alarm = Alarm::new(context.waker());
+        let alarm = Alarm::new(controller, context.waker());
         let mut state = controller.lock();
         let answer = look(&mut state);
         place.set(state, answer.is_pending().then_some(&alarm));

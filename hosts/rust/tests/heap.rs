@@ -8,6 +8,7 @@ mod support;
 use std::cell::Cell;
 use std::ffi::c_void;
 use std::hint::black_box;
+use std::sync::atomic::{AtomicBool, Ordering::SeqCst};
 use std::sync::{Arc, Mutex};
 use std::task::Poll::{Pending, Ready};
 use std::thread;
@@ -183,4 +184,23 @@ fn waking_a_thread_that_then_ends_keeps_off_the_heap() {
             assert_eq!(heap_calls(|| controller.raise(3).unwrap()), 0);
         });
     }
+}
+
+#[test]
+fn raising_keeps_off_the_heap_while_a_run_waits_for_it_to_end() {
+    static IS_WAKING: AtomicBool = AtomicBool::new(false);
+    let controller = Controller::new(8).unwrap();
+    let waker = waker_with(|how| {
+        if how == Use::Wake {
+            IS_WAKING.store(true, SeqCst);
+            thread::sleep(Duration::from_millis(200));
+        }
+    });
+    let mut wait = Box::pin(controller.wait());
+    assert_eq!(poll_with(wait.as_mut(), &waker), Pending);
+    thread::scope(|scope| {
+        scope.spawn(|| assert_eq!(heap_calls(|| controller.raise(3).unwrap()), 0));
+        assert!(eventually(|| IS_WAKING.load(SeqCst)));
+        assert!(controller.run(1000, controller.pause_until(100)).is_err());
+    });
 }

@@ -7,14 +7,14 @@ use std::future::{poll_fn, Future};
 use std::panic::{catch_unwind, resume_unwind, AssertUnwindSafe};
 use std::pin::pin;
 use std::sync::atomic::{AtomicBool, Ordering::SeqCst};
-use std::sync::mpsc::channel;
+use std::sync::{mpsc::channel, Arc};
 use std::task::Poll::Pending;
 use std::thread;
 use std::time::{Duration, Instant};
 
 use interrupts::{Controller, RunError, Wake};
 use support::tasks::{all, all_with_lag, Job, Style};
-use support::{poll_with, waker_with, Random, Use, MILLISECOND, SECOND};
+use support::{eventually, poll_with, waker_with, Random, Use, MILLISECOND, SECOND};
 
 type Call = fn(&Controller);
 
@@ -127,7 +127,8 @@ fn a_driver_of_two_tasks_finishes_while_another_thread_touches_an_unrelated_line
 }
 
 /// Runs a driver that only polls its task once that's woken. As it first goes to sleep, another
-/// thread makes a call, and whichever thread wakes the task is held up as it begins to.
+/// thread makes a call. Whichever thread wakes the task is held up before it does, and again until
+/// the run has ended.
 fn run_with_a_late_wakeup(
     controller: &Controller,
     limit: u64,
@@ -135,15 +136,18 @@ fn run_with_a_late_wakeup(
     call: Call,
 ) -> Result<(), RunError> {
     let (mut task, mut call) = (pin!(task), Some(call));
+    let has_ended = Arc::new(AtomicBool::new(false));
     thread::scope(|scope| {
         let held_up = poll_fn(|context| {
             let Some(call) = call.take() else { return task.as_mut().poll(context).map(drop) };
             let (own, (enter, entered)) = (context.waker().clone(), channel());
+            let has_ended = has_ended.clone();
             let waker = waker_with(move |how| {
                 if how == Use::Wake {
                     enter.send(()).unwrap();
                     thread::sleep(Duration::from_millis(50));
                     own.wake_by_ref();
+                    assert!(eventually(|| has_ended.load(SeqCst)));
                 }
             });
             assert!(poll_with(task.as_mut(), &waker).is_pending());
@@ -151,7 +155,9 @@ fn run_with_a_late_wakeup(
             entered.recv().unwrap();
             Pending
         });
-        controller.run(limit, all(Style::Flags, vec![Box::pin(held_up)]))
+        let outcome = controller.run(limit, all(Style::Flags, vec![Box::pin(held_up)]));
+        has_ended.store(true, SeqCst);
+        outcome
     })
 }
 
