@@ -2,9 +2,11 @@
 
 mod support;
 
-use std::future::{pending, poll_fn};
+use std::future::{pending, poll_fn, Future};
 use std::rc::Rc;
+use std::sync::mpsc::channel;
 use std::task::Poll::{Pending, Ready};
+use std::thread;
 use std::time::{Duration, Instant};
 
 use interrupts::{Acknowledgment, Controller, RunError, TimeHasPassed, Wake};
@@ -176,4 +178,53 @@ fn a_run_ends_if_the_clock_is_moved_past_its_limit() {
     });
     let outcome = controller.run(SECOND, driver);
     assert_eq!(outcome, Err(RunError::Unfinished { now: controller.now() }));
+}
+
+const HELD: &str = "the clock was held by a wait or pause that could end";
+const AT_LIMIT: &str = "the clock had reached the limit";
+
+fn assert_unfinished<T>(outcome: Result<T, RunError>, now: u64, reason: &str) {
+    let Err(error) = outcome else { panic!("the run finished") };
+    assert_eq!(error.to_string(), format!("the run is unfinished at {now} ns: {reason}"));
+}
+
+#[test]
+fn a_wait_that_is_kept_across_a_pause_holds_the_clock_and_the_run_says_so() {
+    let run = |limit, is_kept: bool| {
+        let controller = Controller::new(8).unwrap();
+        controller.schedule(3, 50).unwrap();
+        controller.run(limit, async {
+            let mut wait = Box::pin(controller.wait());
+            assert!(poll_fn(|context| Ready(wait.as_mut().poll(context))).await.is_pending());
+            let _kept = is_kept.then_some(wait);
+            controller.pause_until(100).await;
+            (controller.now(), controller.pending_word())
+        })
+    };
+    assert_unfinished(run(1000, true), 50, HELD);
+    assert_unfinished(run(50, true), 50, AT_LIMIT);
+    assert_eq!(run(1000, false), Ok((100, 1 << 3)));
+}
+
+#[test]
+fn a_run_reaches_its_limit_without_waiting_for_a_raise_that_is_yet_to_be_made() {
+    let controller = &Controller::new(8).unwrap();
+    let (end, ended) = channel();
+    thread::scope(|scope| {
+        scope.spawn(move || {
+            _ = ended.recv_timeout(Duration::from_secs(30));
+            controller.raise(3).unwrap();
+        });
+        let outcome = controller.run(1000, controller.wait());
+        _ = end.send(());
+        assert_unfinished(outcome, 1000, AT_LIMIT);
+    });
+}
+
+#[test]
+fn a_wait_outside_a_run_holds_the_clock_and_the_run_says_so() {
+    let controller = Controller::new(8).unwrap();
+    let _kept = Task::asleep(controller.wait());
+    controller.raise(3).unwrap();
+    assert_unfinished(controller.run(1000, controller.pause_until(100)), 0, HELD);
 }
