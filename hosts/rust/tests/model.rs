@@ -85,6 +85,33 @@ impl Model {
             _ => Ready(self.deliver().map_or(Wake::Timeout, Wake::Line)),
         }
     }
+
+    /// Runs a driver of one wait or pause, beside others that nobody polls.
+    fn run(
+        &mut self,
+        limit: u64,
+        kind: Kind,
+        others: &mut [Option<Sleeper>],
+    ) -> Result<Wake, String> {
+        let mut has_slept = false;
+        loop {
+            let mut is_held = false;
+            for other in others.iter_mut().flatten().filter(|other| self.could_end(other.kind)) {
+                (other.has_had_cause, is_held) = (true, true);
+            }
+            let reason = match self.poll(kind, has_slept) {
+                Ready(wake) => return Ok(wake),
+                Pending if self.now >= limit => "the clock had reached the limit",
+                Pending if is_held => "the clock was held by a wait or pause that could end",
+                Pending => {
+                    has_slept = true;
+                    self.tick();
+                    continue;
+                }
+            };
+            return Err(format!("the run is unfinished at {} ns: {reason}", self.now));
+        }
+    }
 }
 
 #[derive(Clone, Copy)]
@@ -129,6 +156,7 @@ enum Steps {
     Lines = 12,
     Clock = 28,
     FollowUps = 34,
+    Runs = 40,
 }
 
 fn run(seed: u64, steps: Steps) {
@@ -165,7 +193,7 @@ fn run(seed: u64, steps: Steps) {
                 model.is_masked = [(); 64].map(|()| random.below(2) == 0);
                 controller.set_mask(word_of(model.is_masked));
             }
-            5 | 30.. => {
+            5 | 30..=33 => {
                 assert_eq!(controller.acknowledge(line), Ok(model.acknowledge(line.into())), "{at}")
             }
             6 => *slot = None,
@@ -202,6 +230,13 @@ fn run(seed: u64, steps: Steps) {
                     None => controller.remove_follow_up_delay(line).unwrap(),
                 }
                 model.delays[usize::from(line)] = delay;
+            }
+            34.. => {
+                let kind = random_kind(&mut random, model.now);
+                let limit = model.now + random.below(20) as u64;
+                let expected = model.run(limit, kind, &mut sleepers);
+                let outcome = controller.run(limit, sleep(&controller, kind));
+                assert_eq!(outcome.map_err(|error| error.to_string()), expected, "{at}");
             }
             _ => {
                 let has_slept = slot.is_some();
@@ -247,4 +282,9 @@ fn the_clock_stops_and_wakes_tasks_as_the_model_says() {
 #[test]
 fn follow_ups_start_and_come_as_the_model_says() {
     (1..=500).for_each(|seed| run(seed, Steps::FollowUps));
+}
+
+#[test]
+fn runs_end_when_and_why_the_model_says() {
+    (1..=300).for_each(|seed| run(seed, Steps::Runs));
 }
