@@ -92,9 +92,17 @@ The clock stops at the first moment when a wait or pause that's under way could 
 task. It goes no further while that holds, however late the task runs. So drop a wait that you've
 polled and no longer want.
 
-A run gives the driver's result, or `RunError::Unfinished` once the driver is asleep and the clock
-can go no further. It may first wait for another thread to finish waking a task, but it never waits
-for a call that's yet to be made, or for a real deadline.
+A run gives the driver's result, or else drops the driver and gives
+`RunError::Unfinished { now, reason }`. That has the clock's reading, and the first of these that
+applies. Its message gives both too.
+
+| `Reason` | What happened |
+|-|-|
+| `LimitReached` | The driver is asleep, and the clock is at or past the limit. |
+| `ClockHeld` | The driver is asleep, and a wait or pause that could end holds the clock. Look for one that was polled and then kept, in the driver or outside it. |
+
+A run may wait for another thread to finish waking a task. It never waits for a call that's yet to
+be made, or for a real deadline.
 
 ## Devices that answer an acknowledgment
 Many devices go at their driver's pace. Give a line a *follow-up delay*, in nanoseconds on the
@@ -235,8 +243,8 @@ The Stet code of all these can't panic, unless memory runs out.
   other threads move the clock while a driver waits.
 - From Rust, follow-ups start and wake their waiters as that model says. Threads that change a
   line's delay and acknowledge it at once start just one.
-- A run ends as described above, and gives the same lines at the same times even if its thread is
-  held up in the middle of a wait.
+- A run ends as described above, at the time and for the reason that the model gives. It gives the
+  same lines at the same times even if its thread is held up in the middle of a wait.
 - A run doesn't give up on a driver that polls its waits and pauses when they're woken, whatever
   other threads call. Random drivers of up to eight tasks, with wakers of their own, are run while
   two threads make random calls and are held up in those wakers. A run that waits for a waker

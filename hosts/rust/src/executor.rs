@@ -77,7 +77,11 @@ fn idle(
             Backlog::Unrung => controller.wake_due(state, now),
             Backlog::Ringing => listen(controller, state),
             Backlog::Nothing if sleeper.take_wakeup() => return Ok(now),
-            Backlog::Nothing => return Err(RunError::Unfinished { now }),
+            Backlog::Nothing => {
+                // A move only stops short for a wait or pause that could end.
+                let reason = if now >= limit { Reason::LimitReached } else { Reason::ClockHeld };
+                return Err(RunError::Unfinished { now, reason });
+            }
         }
         if sleeper.take_wakeup() {
             return Ok(now);
@@ -91,22 +95,40 @@ fn idle(
 pub enum RunError {
     /// The limit was earlier than the clock, so the driver wasn't started.
     TimeHasPassed(TimeHasPassed),
-    /// The driver was asleep, and the clock could go no further than `now`.
-    Unfinished { now: u64 },
+    /// The run gave up on its driver when the clock read `now`.
+    Unfinished { now: u64, reason: Reason },
 }
 
 impl fmt::Display for RunError {
     fn fmt(&self, formatter: &mut fmt::Formatter) -> fmt::Result {
         match self {
             Self::TimeHasPassed(refusal) => refusal.fmt(formatter),
-            Self::Unfinished { now } => {
-                write!(formatter, "the run is unfinished: its driver was asleep at {now} ns")
+            Self::Unfinished { now, reason } => {
+                write!(formatter, "the run is unfinished at {now} ns: {reason}")
             }
         }
     }
 }
 
 impl std::error::Error for RunError {}
+
+/// Why a run is unfinished. If several apply, it's the first.
+#[derive(Clone, Copy, Debug, PartialEq, Eq)]
+pub enum Reason {
+    /// The clock is at or past the limit.
+    LimitReached,
+    /// A wait or pause could end, but hasn't been polled or dropped. It may be outside the run.
+    ClockHeld,
+}
+
+impl fmt::Display for Reason {
+    fn fmt(&self, formatter: &mut fmt::Formatter) -> fmt::Result {
+        formatter.write_str(match self {
+            Self::LimitReached => "the clock had reached the limit",
+            Self::ClockHeld => "the clock was held by a wait or pause that could end",
+        })
+    }
+}
 
 struct Sleeper {
     thread: Thread,

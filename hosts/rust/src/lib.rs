@@ -16,7 +16,7 @@ use std::sync::{Arc, Mutex, MutexGuard, PoisonError};
 use std::time::Instant;
 
 use alarm::{Alarms, Cause};
-pub use executor::{block_on, RunError};
+pub use executor::{block_on, Reason, RunError};
 use stet_interrupts::stet::Error;
 pub use stet_interrupts::ControllerScheduleFailure as ScheduleError;
 pub use stet_interrupts::ControllerSetFollowUpDelayFailure as DelayError;

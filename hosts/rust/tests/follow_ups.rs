@@ -5,10 +5,11 @@ mod support;
 use std::task::Poll::Ready;
 
 use interrupts::Acknowledgment::{Cleared, Discarded, NotPending};
-use interrupts::{Controller, DelayError, NoSuchLine, RunError, Wake, ZeroDelay};
+use interrupts::{Controller, DelayError, NoSuchLine, Reason, RunError, Wake, ZeroDelay};
 use support::{Task, SECOND};
 
-const UNFINISHED: Result<(), RunError> = Err(RunError::Unfinished { now: SECOND });
+const UNFINISHED: Result<(), RunError> =
+    Err(RunError::Unfinished { now: SECOND, reason: Reason::LimitReached });
 
 /// Makes a controller of 8 lines, whose line 3 has this delay.
 fn with_delay(delay: u64) -> Controller {

@@ -5,7 +5,7 @@ mod support;
 use std::sync::Arc;
 use std::task::Poll::{self, Pending, Ready};
 
-use interrupts::{Acknowledgment, Controller, Wake};
+use interrupts::{Acknowledgment, Controller, Reason, RunError, Wake};
 use support::{Random, Task};
 
 /// With only a few lines, random steps often name the same one.
@@ -92,7 +92,7 @@ impl Model {
         limit: u64,
         kind: Kind,
         others: &mut [Option<Sleeper>],
-    ) -> Result<Wake, String> {
+    ) -> Result<Wake, RunError> {
         let mut has_slept = false;
         loop {
             let mut is_held = false;
@@ -101,15 +101,15 @@ impl Model {
             }
             let reason = match self.poll(kind, has_slept) {
                 Ready(wake) => return Ok(wake),
-                Pending if self.now >= limit => "the clock had reached the limit",
-                Pending if is_held => "the clock was held by a wait or pause that could end",
+                Pending if self.now >= limit => Reason::LimitReached,
+                Pending if is_held => Reason::ClockHeld,
                 Pending => {
                     has_slept = true;
                     self.tick();
                     continue;
                 }
             };
-            return Err(format!("the run is unfinished at {} ns: {reason}", self.now));
+            return Err(RunError::Unfinished { now: self.now, reason });
         }
     }
 }
@@ -235,8 +235,7 @@ fn run(seed: u64, steps: Steps) {
                 let kind = random_kind(&mut random, model.now);
                 let limit = model.now + random.below(20) as u64;
                 let expected = model.run(limit, kind, &mut sleepers);
-                let outcome = controller.run(limit, sleep(&controller, kind));
-                assert_eq!(outcome.map_err(|error| error.to_string()), expected, "{at}");
+                assert_eq!(controller.run(limit, sleep(&controller, kind)), expected, "{at}");
             }
             _ => {
                 let has_slept = slot.is_some();

@@ -9,8 +9,13 @@ use std::task::Poll::{Pending, Ready};
 use std::thread;
 use std::time::{Duration, Instant};
 
+use interrupts::Reason::{self, ClockHeld, LimitReached};
 use interrupts::{Acknowledgment, Controller, RunError, TimeHasPassed, Wake};
 use support::{Task, HOUR, MICROSECOND, MILLISECOND, SECOND};
+
+fn unfinished<T>(now: u64, reason: Reason) -> Result<T, RunError> {
+    Err(RunError::Unfinished { now, reason })
+}
 
 /// The ticket's case 1.
 #[test]
@@ -106,7 +111,7 @@ fn a_driver_that_outlasts_its_schedule_is_unfinished_at_the_limit() {
 
     let mut seen = Vec::new();
     let outcome = controller.run(SECOND, service_three(&controller, &mut seen));
-    assert_eq!((outcome, controller.now()), (Err(RunError::Unfinished { now: SECOND }), SECOND));
+    assert_eq!((outcome, controller.now()), (unfinished(SECOND, LimitReached), SECOND));
     assert_eq!(seen, [(6, MILLISECOND), (7, 3 * MILLISECOND)]);
 
     // Its wait has been dropped, so it doesn't hold the clock.
@@ -138,7 +143,7 @@ fn an_unfinished_driver_is_dropped() {
     });
     assert_eq!(
         outcome.unwrap_err().to_string(),
-        "the run is unfinished: its driver was asleep at 1000000000 ns"
+        "the run is unfinished at 1000000000 ns: the clock had reached the limit"
     );
     assert_eq!(Rc::strong_count(&owned), 1);
 }
@@ -161,11 +166,11 @@ fn the_clock_stands_still_for_a_driver_that_only_yields() {
 fn a_run_waits_neither_for_real_time_nor_for_another_task() {
     let controller = Controller::new(8).unwrap();
     let wait = controller.wait_until(Instant::now() + Duration::from_secs(3600));
-    assert_eq!(controller.run(SECOND, wait), Err(RunError::Unfinished { now: SECOND }));
+    assert_eq!(controller.run(SECOND, wait), unfinished(SECOND, LimitReached));
 
     let mut other = Task::asleep(controller.pause_until(2 * SECOND));
     let outcome = controller.run(HOUR, controller.pause_until(3 * SECOND));
-    assert_eq!(outcome, Err(RunError::Unfinished { now: 2 * SECOND }));
+    assert_eq!(outcome, unfinished(2 * SECOND, ClockHeld));
     assert_eq!((other.wakes(), other.poll()), (1, Ready(())));
 }
 
@@ -177,15 +182,18 @@ fn a_run_ends_if_the_clock_is_moved_past_its_limit() {
         Pending::<()>
     });
     let outcome = controller.run(SECOND, driver);
-    assert_eq!(outcome, Err(RunError::Unfinished { now: controller.now() }));
+    assert_eq!(outcome, unfinished(controller.now(), LimitReached));
 }
 
-const HELD: &str = "the clock was held by a wait or pause that could end";
-const AT_LIMIT: &str = "the clock had reached the limit";
-
-fn assert_unfinished<T>(outcome: Result<T, RunError>, now: u64, reason: &str) {
-    let Err(error) = outcome else { panic!("the run finished") };
-    assert_eq!(error.to_string(), format!("the run is unfinished at {now} ns: {reason}"));
+#[test]
+fn an_unfinished_run_gives_its_time_and_its_reason_in_words() {
+    for (reason, words) in [
+        (LimitReached, "the clock had reached the limit"),
+        (ClockHeld, "the clock was held by a wait or pause that could end"),
+    ] {
+        let message = RunError::Unfinished { now: 50, reason }.to_string();
+        assert_eq!(message, format!("the run is unfinished at 50 ns: {words}"));
+    }
 }
 
 #[test]
@@ -201,8 +209,8 @@ fn a_wait_that_is_kept_across_a_pause_holds_the_clock_and_the_run_says_so() {
             (controller.now(), controller.pending_word())
         })
     };
-    assert_unfinished(run(1000, true), 50, HELD);
-    assert_unfinished(run(50, true), 50, AT_LIMIT);
+    assert_eq!(run(1000, true), unfinished(50, ClockHeld));
+    assert_eq!(run(50, true), unfinished(50, LimitReached));
     assert_eq!(run(1000, false), Ok((100, 1 << 3)));
 }
 
@@ -217,7 +225,7 @@ fn a_run_reaches_its_limit_without_waiting_for_a_raise_that_is_yet_to_be_made() 
         });
         let outcome = controller.run(1000, controller.wait());
         _ = end.send(());
-        assert_unfinished(outcome, 1000, AT_LIMIT);
+        assert_eq!(outcome, unfinished(1000, LimitReached));
     });
 }
 
@@ -226,5 +234,5 @@ fn a_wait_outside_a_run_holds_the_clock_and_the_run_says_so() {
     let controller = Controller::new(8).unwrap();
     let _kept = Task::asleep(controller.wait());
     controller.raise(3).unwrap();
-    assert_unfinished(controller.run(1000, controller.pause_until(100)), 0, HELD);
+    assert_eq!(controller.run(1000, controller.pause_until(100)), unfinished(0, ClockHeld));
 }

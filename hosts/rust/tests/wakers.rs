@@ -12,7 +12,7 @@ use std::task::Waker;
 use std::thread;
 use std::time::Duration;
 
-use interrupts::{block_on, Acknowledgment, Controller, RunError, Wake};
+use interrupts::{block_on, Acknowledgment, Controller, Reason, RunError, Wake};
 use support::{eventually, poll_with, waker_with, Task, Use};
 
 /// Turns a deadlock into a failure.
@@ -337,7 +337,10 @@ fn wakers_on_two_threads_may_each_start_a_run() {
             if how == Use::Wake {
                 both_are_in.wait();
                 let outcome = runner.run(1000, runner.pause_until(100));
-                assert_eq!(outcome, Err(RunError::Unfinished { now: 0 }));
+                assert_eq!(
+                    outcome,
+                    Err(RunError::Unfinished { now: 0, reason: Reason::ClockHeld })
+                );
             }
         });
         let mut waits = [(); 2].map(|()| Box::pin(controller.wait()));
@@ -383,6 +386,6 @@ fn a_run_ends_even_if_there_is_always_a_call_under_way() {
             HAS_ENDED.store(true, SeqCst);
             outcome
         });
-        assert_eq!(outcome, Err(RunError::Unfinished { now: 50 }));
+        assert_eq!(outcome, Err(RunError::Unfinished { now: 50, reason: Reason::ClockHeld }));
     });
 }
