@@ -11,3 +11,7 @@ stet_waiting = { path = "../../dist/waiting" }
 [[example]]
 name = "uart"
 test = true
+
+# Some tests make millions of calls. This keeps the checks of a debug build.
+[profile.test]
+opt-level = 1
