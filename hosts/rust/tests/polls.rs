@@ -1,6 +1,15 @@
 //! Drivers whose waits and pauses end without sleeping.
 
+mod support;
+
+use std::future::{poll_fn, Future};
+use std::pin::{pin, Pin};
+use std::task::Poll::{self, Pending, Ready};
+use std::thread;
+use std::time::{Duration, Instant};
+
 use interrupts::{block_on, Controller, Wake};
+use support::Random;
 
 const ALLOWED: u64 = 1_000_000;
 
@@ -64,4 +73,115 @@ fn nothing_stops_polls_outside_a_run() {
     let controller = with_line_3_at_50();
     assert_eq!(controller.run(1000, poll(&controller)), Ok(Wake::Timeout));
     block_on(time_out(&controller, ALLOWED + 1));
+}
+
+async fn poll_once<F: Future>(mut future: Pin<&mut F>) -> Poll<F::Output> {
+    poll_fn(|context| Ready(future.as_mut().poll(context))).await
+}
+
+const KINDS_OF_POLL: usize = 5;
+
+/// Ends without sleeping, and with no line.
+async fn any_poll(controller: &Controller, kind: usize) {
+    match kind {
+        0 => time_out(controller, 1).await,
+        1 => assert_eq!(controller.wait_until_simulated(0).await, Wake::Timeout),
+        2 => assert_eq!(controller.wait_until(Instant::now()).await, Wake::Timeout),
+        3 => controller.pause_until(controller.now()).await,
+        _ => controller.pause_until(0).await,
+    }
+}
+
+/// Does something that isn't a poll of the driver's, gives it no line and leaves the clock alone.
+async fn anything_else(controller: &Controller, random: &mut Random) {
+    match random.below(5) {
+        0 => assert!(poll_once(pin!(controller.wait())).await.is_pending()),
+        1 => _ = controller.move_toward(controller.now()).unwrap(),
+        2 => {
+            controller.raise(4).unwrap();
+            controller.acknowledge(4).unwrap();
+        }
+        3 => thread::scope(|scope| {
+            scope.spawn(|| {
+                block_on(time_out(controller, 1));
+                controller.raise(4).unwrap();
+                assert_eq!(block_on(controller.wait()), 4);
+            });
+        }),
+        _ => {
+            let mut has_yielded = false;
+            let yield_once = poll_fn(|context| {
+                if std::mem::replace(&mut has_yielded, true) {
+                    return Ready(());
+                }
+                context.waker().wake_by_ref();
+                Pending
+            });
+            yield_once.await
+        }
+    }
+}
+
+const KINDS_OF_PROGRESS: usize = 7;
+
+/// Moves the clock, or gets a line.
+async fn any_progress(controller: &Controller, kind: usize) {
+    if (2..=5).contains(&kind) {
+        controller.raise(4).unwrap();
+    }
+    match kind {
+        0 => controller.pause_until(controller.now() + 1).await,
+        1 => _ = controller.move_toward(controller.now() + 1).unwrap(),
+        2 => assert_eq!(controller.wait().await, 4),
+        3 => assert_eq!(poll(controller).await, Wake::Line(4)),
+        4 => assert_eq!(controller.wait_until(Instant::now()).await, Wake::Line(4)),
+        5 => assert_eq!(block_on(controller.wait()), 4),
+        _ => {
+            let mut wait = pin!(controller.wait());
+            assert!(poll_once(wait.as_mut()).await.is_pending());
+            controller.raise(4).unwrap();
+            assert_eq!(wait.await, 4);
+        }
+    }
+}
+
+/// Makes just as many polls as are allowed. The last few are of any kind, among other things.
+async fn use_up_the_polls(controller: &Controller, random: &mut Random) {
+    // This one sleeps, so it's no poll, although the clock stands still.
+    let mut wait = pin!(controller.wait_until(Instant::now() + Duration::from_millis(20)));
+    let has_slept = poll_once(wait.as_mut()).await.is_pending();
+    time_out(controller, ALLOWED - 101).await;
+    if has_slept {
+        thread::sleep(Duration::from_millis(20));
+        assert_eq!(wait.await, Wake::Timeout);
+        time_out(controller, 1).await;
+    }
+    for _ in 0..100 {
+        any_poll(controller, random.below(KINDS_OF_POLL)).await;
+        anything_else(controller, random).await;
+    }
+}
+
+#[test]
+fn any_driver_gets_just_a_million_polls_after_the_clock_moves_or_it_gets_a_line() {
+    for kind in 0..KINDS_OF_PROGRESS {
+        let (controller, mut random) = (Controller::new(8).unwrap(), Random(1 << (20 + kind)));
+        let mut has_had_them_all = false;
+        let outcome = controller.run(1000, async {
+            use_up_the_polls(&controller, &mut random).await;
+            any_progress(&controller, kind).await;
+            use_up_the_polls(&controller, &mut random).await;
+            has_had_them_all = true;
+            any_poll(&controller, kind % KINDS_OF_POLL).await;
+            panic!("a poll too many was answered, after progress of kind {kind}");
+        });
+        assert!(has_had_them_all, "it was stopped early, after progress of kind {kind}");
+        assert_eq!(
+            outcome.map_err(|error| error.to_string()),
+            Err::<(), _>(format!(
+                "the run is unfinished at {} ns: its driver polled without sleeping",
+                controller.now()
+            ))
+        );
+    }
 }
