@@ -1,7 +1,8 @@
 # Notes
 
 ## Open questions about the spec
-None.
+- Should a run count its driver's polls on another controller? For now it doesn't, since they go by
+  another clock. So a driver that spins on one hangs its run.
 
 ## Rules that must always hold
 1. My driver never sleeps through an interrupt. A pending, unmasked line wakes a waiter, whether it
@@ -29,6 +30,11 @@ None.
 14. Whatever other threads call, a run never gives up short of its limit on a driver that sleeps,
     and polls each wait and pause when it's woken, unless one outside the run holds the clock.
 15. A run never waits for a call that's yet to be made, or for a real deadline.
+16. In a run, while the clock stands still and the driver gets no line, 1,000,000 of its waits and
+    pauses may end without sleeping. The next that would gives no answer, and the run is unfinished.
+    Outside a run there's no such limit.
+17. An unfinished run gives the clock's reading, and the first reason that applies: its driver
+    polled without sleeping, the clock is at or past the limit, or the clock was held.
 
 ## Other rules
 - A line that's raised several times before it's delivered is delivered once.
@@ -64,7 +70,14 @@ On simulated time:
 - Nothing holds the clock for a driver that's between two waits. Another thread can move it then.
 - A wait or pause that could end holds the clock even if nobody polls it again, or it belongs to
   another thread. A run then ends unfinished, short of its limit.
-- A run may poll its driver when it hasn't been woken. One whose driver never sleeps never ends.
+- A run may poll its driver when it hasn't been woken.
+- A run counts the waits and pauses that its driver polls on the run's thread. It leaves out those
+  inside `block_on` or another run, but any line that the thread gets starts the count again. A wait
+  that finds a line as it begins always returns it.
+- Once a wait or pause has given no answer, so does each later one in that run that would end
+  without sleeping or a line. The run is unfinished even if its driver then ends.
+- If one that gave no answer outlives its run, it's woken and begins again. It holds the clock until
+  then.
 - If another thread moves the clock past a run's limit, the run ends once its driver sleeps, and no
   wakeup is on its way to it.
 - Before it gives up while a wait or pause could end, a run waits for the controller's wakers that

@@ -98,6 +98,7 @@ applies. Its message gives both too.
 
 | `Reason` | What happened |
 |-|-|
+| `PolledWithoutSleeping` | While the clock stood still and the driver got no line, 1,000,000 of its waits and pauses ended without sleeping. The next that would have done so gave no answer. |
 | `LimitReached` | The driver is asleep, and the clock is at or past the limit. |
 | `ClockHeld` | The driver is asleep, and a wait or pause that could end holds the clock. Look for one that was polled and then kept, in the driver or outside it. |
 
@@ -249,6 +250,9 @@ The Stet code of all these can't panic, unless memory runs out.
   other threads call. Random drivers of up to eight tasks, with wakers of their own, are run while
   two threads make random calls and are held up in those wakers. A run that waits for a waker
   sleeps, and ends even if some call is always under way.
+- A run stops its driver after just 1,000,000 waits and pauses of any kind that end without
+  sleeping, and counts again when the clock moves or the driver gets a line. Nothing stops them
+  outside a run.
 - Empty time and repeats that wake nobody cost next to nothing. The tests go up to a year of repeats
   1 ns apart, 500,000 scheduled raises, 500,000 follow-ups and 100,000 sleepers.
 - A waker may use the controller, drop its task, or wait for a thread that does. One that panics

@@ -12,10 +12,13 @@ use std::task::{Context, Poll, Wake, Waker};
 use std::thread::{self, Thread};
 
 use crate::alarm::{listen, Backlog};
+use crate::polls::{Outer, Polls};
 use crate::{Controller, TimeHasPassed};
 
 /// Runs a future on this thread, which sleeps whenever the future does.
 pub fn block_on<T>(future: impl Future<Output = T>) -> T {
+    // Inside a driver, a poll that gave no answer would block the run for ever.
+    let _outer = Outer::set_aside();
     let sleeper = Sleeper::new();
     let waker = Waker::from(sleeper.clone());
     let mut future = pin!(future);
@@ -34,6 +37,19 @@ pub(crate) fn run<T>(
     limit: u64,
     driver: impl Future<Output = T>,
 ) -> Result<T, RunError> {
+    let outcome = drive(controller, limit, driver);
+    if let Err(RunError::Unfinished { now, reason: Reason::PolledWithoutSleeping }) = outcome {
+        // If the driver was only lent, the poll that gave no answer is still under way.
+        controller.wake_due(controller.lock(), now);
+    }
+    outcome
+}
+
+fn drive<T>(
+    controller: &Controller,
+    limit: u64,
+    driver: impl Future<Output = T>,
+) -> Result<T, RunError> {
     let mut now = controller.now();
     if limit < now {
         return Err(RunError::TimeHasPassed(TimeHasPassed { time: limit, now }));
@@ -42,8 +58,14 @@ pub(crate) fn run<T>(
     let sleeper = Sleeper::new();
     let waker = Waker::from(sleeper.clone());
     let mut driver = pin!(driver);
+    let mut polls = Polls::new(controller);
     loop {
-        if let Poll::Ready(result) = driver.as_mut().poll(&mut Context::from_waker(&waker)) {
+        let answer = polls.count(|| driver.as_mut().poll(&mut Context::from_waker(&waker)));
+        if polls.are_too_many() {
+            let reason = Reason::PolledWithoutSleeping;
+            return Err(RunError::Unfinished { now: controller.now(), reason });
+        }
+        if let Poll::Ready(result) = answer {
             return Ok(result);
         }
         if !sleeper.take_wakeup() {
@@ -115,6 +137,9 @@ impl std::error::Error for RunError {}
 /// Why a run is unfinished. If several apply, it's the first.
 #[derive(Clone, Copy, Debug, PartialEq, Eq)]
 pub enum Reason {
+    /// While the clock stood still and the driver got no line, 1,000,000 of its waits and pauses
+    /// ended without sleeping, and another would have.
+    PolledWithoutSleeping,
     /// The clock is at or past the limit.
     LimitReached,
     /// A wait or pause could end, but hasn't been polled or dropped. It may be outside the run.
@@ -124,6 +149,7 @@ pub enum Reason {
 impl fmt::Display for Reason {
     fn fmt(&self, formatter: &mut fmt::Formatter) -> fmt::Result {
         formatter.write_str(match self {
+            Self::PolledWithoutSleeping => "its driver polled without sleeping",
             Self::LimitReached => "the clock had reached the limit",
             Self::ClockHeld => "the clock was held by a wait or pause that could end",
         })

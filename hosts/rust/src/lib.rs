@@ -6,6 +6,7 @@
 
 mod alarm;
 mod executor;
+mod polls;
 mod simulated;
 mod waiter;
 
@@ -17,6 +18,7 @@ use std::time::Instant;
 
 use alarm::{Alarms, Cause};
 pub use executor::{block_on, Reason, RunError};
+use polls::counted;
 use stet_interrupts::stet::Error;
 pub use stet_interrupts::ControllerScheduleFailure as ScheduleError;
 pub use stet_interrupts::ControllerSetFollowUpDelayFailure as DelayError;
@@ -107,7 +109,7 @@ impl Controller {
     /// Sleeps until a line is pending, unmasked and not delivered since it was raised, and returns
     /// the lowest such line. Dropping the future takes no line.
     pub async fn wait(&self) -> u8 {
-        match waiter::wait(self, None).await {
+        match counted(self, || waiter::wait(self, None)).await {
             Wake::Line(line) => line,
             Wake::Timeout => unreachable!("a wait with no deadline timed out"),
         }
@@ -116,18 +118,18 @@ impl Controller {
     /// Like [`wait`](Self::wait), but gives up once `deadline` passes. A line that's ready at the
     /// start is returned whatever the deadline, so one in the past makes this a poll.
     pub async fn wait_until(&self, deadline: Instant) -> Wake {
-        waiter::wait(self, Some(deadline)).await
+        counted(self, || waiter::wait(self, Some(deadline))).await
     }
 
     /// Like [`wait_until`](Self::wait_until), with a deadline on the simulated clock. If a raise
     /// falls exactly on it while the wait sleeps, the wait times out and leaves the line.
     pub async fn wait_until_simulated(&self, deadline: u64) -> Wake {
-        simulated::wait(self, deadline).await
+        counted(self, || simulated::wait(self, deadline)).await
     }
 
     /// Sleeps until the simulated clock reaches `time`. It takes no line, and no line wakes it.
     pub async fn pause_until(&self, time: u64) {
-        simulated::pause(self, time).await
+        counted(self, || simulated::pause(self, time)).await;
     }
 
     /// Reads the simulated clock, which starts at 0 and only changes when it's moved.
@@ -183,8 +185,10 @@ impl Controller {
 
     /// Runs a driver on this thread, and moves the clock toward `limit` whenever the driver is
     /// asleep. Once it's asleep and the clock can go no further, it's dropped, and the run is
-    /// unfinished. It may wait for another thread to finish waking a task, but never for a call
-    /// that's yet to be made, or for a real deadline.
+    /// unfinished. So it is if the driver [polls without sleeping](Reason::PolledWithoutSleeping).
+    ///
+    /// It may wait for another thread to finish waking a task, but never for a call that's yet to be
+    /// made, or for a real deadline.
     pub fn run<T>(&self, limit: u64, driver: impl Future<Output = T>) -> Result<T, RunError> {
         executor::run(self, limit, driver)
     }

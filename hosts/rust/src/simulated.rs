@@ -26,12 +26,14 @@ pub(crate) async fn wait(controller: &Controller, deadline: u64) -> Wake {
     .await
 }
 
-pub(crate) async fn pause(controller: &Controller, time: u64) {
+/// Its end is given as a timeout.
+pub(crate) async fn pause(controller: &Controller, time: u64) -> Wake {
     let look = |state: &mut State| if state.now() < time { Poll::Pending } else { Poll::Ready(()) };
-    sleep(controller, &[Cause::Time(time)], look).await
+    sleep(controller, &[Cause::Time(time)], look).await;
+    Wake::Timeout
 }
 
-async fn sleep<T>(
+pub(crate) async fn sleep<T>(
     controller: &Controller,
     causes: &[Cause],
     mut look: impl FnMut(&mut State) -> Poll<T>,

@@ -3,15 +3,22 @@
 mod support;
 
 use std::future::{poll_fn, Future};
+use std::panic::catch_unwind;
 use std::pin::{pin, Pin};
 use std::task::Poll::{self, Pending, Ready};
+use std::task::Waker;
 use std::thread;
 use std::time::{Duration, Instant};
 
-use interrupts::{block_on, Controller, Wake};
-use support::Random;
+use interrupts::{block_on, Controller, Reason, RunError, Wake};
+use support::tasks::{all, Style};
+use support::{poll_with, Random, Task};
 
 const ALLOWED: u64 = 1_000_000;
+
+fn stopped_at(now: u64) -> Result<(), RunError> {
+    Err(RunError::Unfinished { now, reason: Reason::PolledWithoutSleeping })
+}
 
 fn with_line_3_at_50() -> Controller {
     let controller = Controller::new(8).unwrap();
@@ -38,10 +45,7 @@ fn expect_a_run_to_stop(step: impl AsyncFn(&Controller)) {
             count += 1;
         }
     };
-    assert_eq!(
-        controller.run(1000, driver).expect_err("the run let its driver go on").to_string(),
-        "the run is unfinished at 0 ns: its driver polled without sleeping"
-    );
+    assert_eq!(controller.run(1000, driver), stopped_at(0));
     assert_eq!(count, ALLOWED);
     assert_eq!((controller.run(1000, controller.wait()), controller.now()), (Ok(3), 50));
 }
@@ -72,7 +76,8 @@ fn a_driver_may_poll_as_often_again_once_the_clock_has_moved() {
 fn nothing_stops_polls_outside_a_run() {
     let controller = with_line_3_at_50();
     assert_eq!(controller.run(1000, poll(&controller)), Ok(Wake::Timeout));
-    block_on(time_out(&controller, ALLOWED + 1));
+    assert!(catch_unwind(|| controller.run(1000, async { panic!("a broken driver") })).is_err());
+    assert_eq!(Task::new(time_out(&controller, ALLOWED + 1)).poll(), Ready(()));
 }
 
 async fn poll_once<F: Future>(mut future: Pin<&mut F>) -> Poll<F::Output> {
@@ -176,12 +181,50 @@ fn any_driver_gets_just_a_million_polls_after_the_clock_moves_or_it_gets_a_line(
             panic!("a poll too many was answered, after progress of kind {kind}");
         });
         assert!(has_had_them_all, "it was stopped early, after progress of kind {kind}");
-        assert_eq!(
-            outcome.map_err(|error| error.to_string()),
-            Err::<(), _>(format!(
-                "the run is unfinished at {} ns: its driver polled without sleeping",
-                controller.now()
-            ))
-        );
+        assert_eq!(outcome, stopped_at(controller.now()));
     }
+}
+
+/// The driver goes on to get a line and end, and the clock is at the limit too.
+#[test]
+fn nothing_that_follows_a_poll_too_many_changes_how_the_run_ends() {
+    let controller = Controller::new(8).unwrap();
+    let driver = async {
+        time_out(&controller, ALLOWED).await;
+        assert_eq!(poll_once(pin!(poll(&controller))).await, Pending);
+        any_progress(&controller, 2).await;
+        assert_eq!(poll_once(pin!(poll(&controller))).await, Pending);
+    };
+    assert_eq!(controller.run(0, driver), stopped_at(0));
+}
+
+#[test]
+fn a_poll_too_many_that_outlives_its_run_holds_the_clock_and_then_gets_its_line() {
+    for (style, is_moved) in [(Style::Join, true), (Style::Flags, false), (Style::Queue, false)] {
+        let controller = with_line_3_at_50();
+        let task = async {
+            time_out(&controller, ALLOWED).await;
+            assert_eq!(controller.wait_until(Instant::now()).await, Wake::Line(4));
+        };
+        let mut driver = all(style, vec![Box::pin(task)]);
+        assert_eq!(controller.run(1000, &mut driver), stopped_at(0));
+        // A move would wake it, even if the run's end hadn't.
+        if is_moved {
+            assert_eq!(controller.move_toward(100), Ok(0));
+        }
+        controller.raise(4).unwrap();
+        assert_eq!(poll_with(driver.as_mut(), Waker::noop()), Ready(()));
+    }
+}
+
+#[test]
+fn a_run_does_not_count_polls_in_block_on_in_another_run_or_on_another_controller() {
+    let (controller, other) = (with_line_3_at_50(), with_line_3_at_50());
+    let driver = async {
+        time_out(&controller, ALLOWED).await;
+        block_on(time_out(&controller, 1));
+        assert_eq!(controller.run(1000, time_out(&controller, 1)), Ok(()));
+        time_out(&other, 1).await;
+    };
+    assert_eq!(controller.run(1000, driver), Ok(()));
 }

@@ -9,7 +9,7 @@ use std::task::Poll::{Pending, Ready};
 use std::thread;
 use std::time::{Duration, Instant};
 
-use interrupts::Reason::{self, ClockHeld, LimitReached};
+use interrupts::Reason::{self, ClockHeld, LimitReached, PolledWithoutSleeping};
 use interrupts::{Acknowledgment, Controller, RunError, TimeHasPassed, Wake};
 use support::{Task, HOUR, MICROSECOND, MILLISECOND, SECOND};
 
@@ -188,6 +188,7 @@ fn a_run_ends_if_the_clock_is_moved_past_its_limit() {
 #[test]
 fn an_unfinished_run_gives_its_time_and_its_reason_in_words() {
     for (reason, words) in [
+        (PolledWithoutSleeping, "its driver polled without sleeping"),
         (LimitReached, "the clock had reached the limit"),
         (ClockHeld, "the clock was held by a wait or pause that could end"),
     ] {
