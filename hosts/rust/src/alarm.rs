@@ -1,11 +1,15 @@
 //! Stands between a task's waker, which is the executor's code, and whatever wakes it.
 
+use std::any::Any;
 use std::collections::BTreeMap;
 use std::future::Future;
 use std::ops::{Range, RangeInclusive};
 use std::panic::catch_unwind;
 use std::pin::Pin;
-use std::sync::atomic::{AtomicBool, AtomicU64, AtomicUsize, Ordering::SeqCst};
+use std::sync::atomic::{
+    AtomicBool, AtomicU64, AtomicUsize,
+    Ordering::{Relaxed, SeqCst},
+};
 use std::sync::{Arc, Mutex, MutexGuard, Weak};
 use std::task::{Context, Poll, Wake, Waker};
 use std::thread::{self, Thread};
@@ -16,11 +20,11 @@ use crate::{Controller, State};
 #[derive(Debug)]
 pub(crate) struct Alarm {
     task: Waker,
+    /// This is only needed if the generated crate is given the alarm, and may ring it.
     controller: Weak<Mutex<State>>,
-    /// How many of the controller's alarms were set before it.
+    /// How many of the controller's alarms were set before it. This and the next two are only used
+    /// under the controller's lock, so a run sees every wakeup as still to come, under way or over.
     number: AtomicU64,
-    /// This and `ringer` only change under the controller's lock, so a run sees every wakeup as
-    /// still to come, under way or over.
     is_set: AtomicBool,
     /// The thread that's in the task's waker, or `NOBODY`.
     ringer: AtomicUsize,
@@ -29,10 +33,10 @@ pub(crate) struct Alarm {
 }
 
 impl Alarm {
-    pub(crate) fn new(controller: &Controller, task: &Waker) -> Arc<Self> {
+    pub(crate) fn new(task: &Waker, controller: Weak<Mutex<State>>) -> Arc<Self> {
         Arc::new(Self {
             task: task.clone(),
-            controller: Arc::downgrade(&controller.0),
+            controller,
             number: AtomicU64::new(0),
             is_set: AtomicBool::new(true),
             ringer: AtomicUsize::new(NOBODY),
@@ -40,25 +44,27 @@ impl Alarm {
         })
     }
 
-    /// Lets go of the lock, and wakes the task if the alarm is still set. Returns its waker's panic.
-    pub(crate) fn ring(
+    /// Wakes the task if the alarm is still set, and lets go of the lock meanwhile. If the waker
+    /// panics, `on_panic` is given that.
+    pub(crate) fn ring<'a>(
         &self,
-        controller: &Controller,
-        state: MutexGuard<State>,
-    ) -> thread::Result<()> {
-        if !self.is_set.swap(false, SeqCst) {
-            return Ok(());
+        controller: &'a Controller,
+        state: MutexGuard<'a, State>,
+        on_panic: impl FnOnce(Box<dyn Any + Send>),
+    ) -> MutexGuard<'a, State> {
+        if !self.is_set.swap(false, Relaxed) {
+            return state;
         }
-        self.ringer.store(this_thread(), SeqCst);
+        self.ringer.store(this_thread(), Relaxed);
         drop(state);
 
         // It's woken by reference, since dropping a waker may free memory.
-        let outcome = catch_unwind(|| self.task.wake_by_ref());
+        catch_unwind(|| self.task.wake_by_ref()).unwrap_or_else(on_panic);
 
         let state = controller.lock();
-        self.ringer.store(NOBODY, SeqCst);
+        self.ringer.store(NOBODY, Relaxed);
         state.alarms.listeners.values().for_each(Thread::unpark);
-        outcome
+        state
     }
 
     /// Polls a call of the generated crate until it ends or sleeps. Stet's runtime yields if its
@@ -89,7 +95,7 @@ impl Wake for Alarm {
         if !self.is_polling.swap(false, SeqCst) {
             _ = catch_unwind(move || {
                 if let Some(controller) = self.controller.upgrade().map(Controller) {
-                    _ = self.ring(&controller, controller.lock());
+                    drop(self.ring(&controller, controller.lock(), drop));
                 }
             });
         }
@@ -157,7 +163,7 @@ impl Alarms {
     /// past it.
     pub(crate) fn next_set(&self, cause: Cause, waiters: &mut Range<u64>) -> Option<Arc<Alarm>> {
         let mut alarms = self.by_cause.range((cause, waiters.start)..(cause, waiters.end));
-        let ((_, waiter), alarm) = alarms.find(|(_, alarm)| alarm.is_set.load(SeqCst))?;
+        let ((_, waiter), alarm) = alarms.find(|(_, alarm)| alarm.is_set.load(Relaxed))?;
         waiters.start = waiter + 1;
         Some(alarm.clone())
     }
@@ -165,20 +171,20 @@ impl Alarms {
     /// Returns what stands between a run and giving up. `met` is the causes that have come, and
     /// `numbers` covers the alarms that may be its driver's.
     pub(crate) fn backlog(&self, met: RangeInclusive<Cause>, numbers: &Range<u64>) -> Backlog {
-        let counts = |alarm: &&Arc<Alarm>| numbers.contains(&alarm.number.load(SeqCst));
+        let counts = |alarm: &&Arc<Alarm>| numbers.contains(&alarm.number.load(Relaxed));
         let due = self.by_cause.range((*met.start(), 0)..=(*met.end(), u64::MAX));
         let mut due = due.map(|(_, alarm)| alarm).filter(counts).peekable();
         if due.peek().is_none() {
             return Backlog::Nothing;
         }
-        if due.any(|alarm| alarm.is_set.load(SeqCst)) {
+        if due.any(|alarm| alarm.is_set.load(Relaxed)) {
             return Backlog::Unrung;
         }
 
         // Any alarm may matter, since an executor may drop a wakeup for a task that another is still
         // waking. But a waker may itself be in a run, and runs mustn't wait for each other.
         let all = self.by_cause.values().chain(&self.retired).filter(counts);
-        let mut ringers = all.map(|alarm| alarm.ringer.load(SeqCst)).filter(|&id| id != NOBODY);
+        let mut ringers = all.map(|alarm| alarm.ringer.load(Relaxed)).filter(|&id| id != NOBODY);
         if ringers.any(|id| id != this_thread() && !self.listeners.contains_key(&id)) {
             Backlog::Ringing
         } else {
@@ -196,7 +202,7 @@ impl Alarms {
         alarm: Option<&Arc<Alarm>>,
     ) -> Vec<Arc<Alarm>> {
         if let Some(alarm) = alarm {
-            alarm.number.store(self.next_alarm, SeqCst);
+            alarm.number.store(self.next_alarm, Relaxed);
             self.next_alarm += 1;
         }
         let mut replaced = None;
@@ -208,7 +214,7 @@ impl Alarms {
         }
         if let Some(replaced) = replaced {
             // The generated crate may still have it, and would ring it as the sleep ends.
-            replaced.is_set.store(false, SeqCst);
+            replaced.is_set.store(false, Relaxed);
             self.retired.push(replaced);
         }
         let (unused, held) =

@@ -209,17 +209,18 @@ impl Controller {
     /// any one may time out or be dropped before it takes the line. If a waker panics, the rest are
     /// still woken before the panic carries on.
     fn wake_all<'a>(&'a self, mut state: MutexGuard<'a, State>, causes: &[Cause]) {
-        let mut outcome = Ok(());
+        let mut first_panic = None;
         for &cause in causes {
             let mut waiters = state.alarms.waiters_so_far();
             while cause != Cause::Line || state.has_ready_line() {
                 let Some(alarm) = state.alarms.next_set(cause, &mut waiters) else { break };
-                outcome = outcome.and(alarm.ring(self, state));
-                state = self.lock();
+                state = alarm.ring(self, state, |panic| _ = first_panic.get_or_insert(panic));
             }
         }
         drop(state);
-        outcome.unwrap_or_else(|panic| resume_unwind(panic))
+        if let Some(panic) = first_panic {
+            resume_unwind(panic);
+        }
     }
 
     /// No waker may be cloned, woken or dropped under this lock. That runs the executor's code,

@@ -57,7 +57,7 @@ impl<'a> Waiter<'a> {
 
     /// Returns the alarm to give the generated crate, in place of the task's own waker.
     fn register(&self, task: &Waker) -> Arc<Alarm> {
-        let alarm = Alarm::new(self.controller, task);
+        let alarm = Alarm::new(task, Arc::downgrade(&self.controller.0));
         self.place.set(self.controller.lock(), Some(&alarm));
         alarm
     }
