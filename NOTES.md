@@ -2,7 +2,7 @@
 
 ## Open questions about the spec
 - Should a run count its driver's polls on another controller? For now it doesn't, since they go by
-  another clock. So a driver that spins on one hangs its run.
+  another clock. So a driver that spins on one hangs its run, as README.md warns.
 
 ## Rules that must always hold
 1. My driver never sleeps through an interrupt. A pending, unmasked line wakes a waiter, whether it
@@ -13,9 +13,9 @@
    delivered but unacknowledged.
 5. Acknowledging a line clears its pending bit, and leaves every other line and the mask alone. It
    also clears a raise that came after the line's delivery, and says so.
-6. A wait times out once its deadline passes, and never before. One that times out or is dropped
-   takes no interrupt with it. A line that's ready when a wait begins beats a deadline that has
-   passed, on either clock.
+6. A wait times out once its deadline passes, unless rule 16 stops it, and never before. One that
+   times out or is dropped takes no interrupt with it. A line that's ready when a wait begins beats
+   a deadline that has passed, on either clock.
 7. Raising, masking and acknowledging never touch the heap, even to start a follow-up.
 8. A thread that's blocked on a wait sleeps, and doesn't spin.
 9. The simulated clock never goes back, and never passes a moment when a wait or pause that's under
@@ -45,7 +45,6 @@
   may be woken too, and go back to sleep.
 - A wait or pause begins when its future is first polled, and is under way until it returns or is
   dropped.
-- A loop that waits on one fixed deadline goes on for as long as a line is always ready.
 - A wait that has gone to sleep, and resumes after its real deadline, times out even if its line was
   raised in time. That line is left for the next wait.
 - A timeout may come about a millisecond after its real deadline. It may be later by as long as its

@@ -105,6 +105,19 @@ applies. Its message gives both too.
 A run may wait for another thread to finish waking a task. It never waits for a call that's yet to
 be made, or for a real deadline.
 
+### What to watch for
+- **A run can't stop a driver that spins in any other way.** The test hangs if its driver loops
+  without waiting, yields for ever, or keeps raising a line and taking it. So it does if the driver
+  polls inside `block_on`, or on another controller.
+- **Several drivers belong in one run.** Join them into one future. With a run for each, one
+  driver's wait holds the clock against the other's run, which ends unfinished.
+- **A run outruns real deadlines.** It moves the clock at once, so `wait_until` with 10 ms to go
+  gets a line that's scheduled for 500 ms, and a test of a slow device passes. In a run, use
+  `wait_until_simulated`.
+- **A busy line keeps a loop from its deadline.** A line that's ready when a wait begins beats a
+  deadline that has passed, on either clock. So a loop that waits until one fixed time never times
+  out while a line is always ready. Have it read the clock too.
+
 ## Devices that answer an acknowledgment
 Many devices go at their driver's pace. Give a line a *follow-up delay*, in nanoseconds on the
 simulated clock, and it's raised again that long after it's acknowledged.
@@ -218,7 +231,8 @@ The Stet code of all these can't panic, unless memory runs out.
 - The controller and the wait are proved apart. The Rust crate that joins them isn't proved, so
   waking a task when its line or its time comes is only tested.
 - The clock's proofs trust the Rust crate to say which waits and pauses are under way, and whether a
-  wait has slept. Pauses and runs are all in Rust, and so is refusing a run's limit.
+  wait has slept. Pauses and runs are all in Rust. That includes refusing a run's limit, counting
+  its driver's polls, and deciding when and why it gives up.
 - The real wait's proofs trust the Rust crate for the time that's left, and Stet's runtime for
   whether it's canceled. They stop at the sleep that it asks for. That the sleep lasts until a line
   is ready or its time is up, so that the wait neither spins nor ends late, is only tested.
@@ -255,8 +269,9 @@ The Stet code of all these can't panic, unless memory runs out.
   outside a run.
 - Empty time and repeats that wake nobody cost next to nothing. The tests go up to a year of repeats
   1 ns apart, 500,000 scheduled raises, 500,000 follow-ups and 100,000 sleepers.
-- A waker may use the controller, drop its task, or wait for a thread that does. One that panics
-  stops neither the controller nor the other waiters, and their deadlines still pass.
+- A waker may use the controller, drop its task, or wait for a thread that does, though not for
+  another thread's run to give up. One that panics stops neither the controller nor the other
+  waiters, and their deadlines still pass.
 - The Rust side of raising, masking and acknowledging keeps off the heap too, even while waiters
   sleep in `block_on`. What another executor's waker does is up to it.
 

@@ -1,4 +1,6 @@
 # Reviews
+The three bugs below have since been fixed. A run now also stops a driver that polls, and says when
+a wait that was kept holds the clock.
 
 ## 2027-01-07, at 6e4bf35
 One bug, found from a Rust caller on release builds.

@@ -181,8 +181,8 @@ impl Alarms {
             return Backlog::Unrung;
         }
 
-        // Any alarm may matter, since an executor may drop a wakeup for a task that another is still
-        // waking. But a waker may itself be in a run, and runs mustn't wait for each other.
+        // Any alarm may matter, since an executor may drop a wakeup for a task that another is
+        // still waking. But a waker may itself be in a run, and runs mustn't wait for each other.
         let all = self.by_cause.values().chain(&self.retired).filter(counts);
         let mut ringers = all.map(|alarm| alarm.ringer.load(Relaxed)).filter(|&id| id != NOBODY);
         if ringers.any(|id| id != this_thread() && !self.listeners.contains_key(&id)) {

@@ -187,8 +187,8 @@ impl Controller {
     /// asleep. Once it's asleep and the clock can go no further, it's dropped, and the run is
     /// unfinished. So it is if the driver [polls without sleeping](Reason::PolledWithoutSleeping).
     ///
-    /// It may wait for another thread to finish waking a task, but never for a call that's yet to be
-    /// made, or for a real deadline.
+    /// It may wait for another thread to finish waking a task, but never for a call that's yet to
+    /// be made, or for a real deadline.
     pub fn run<T>(&self, limit: u64, driver: impl Future<Output = T>) -> Result<T, RunError> {
         executor::run(self, limit, driver)
     }

@@ -1,7 +1,7 @@
 //! Stops a run whose driver polls without sleeping.
 //!
-//! Here a *poll* is a wait or pause that ends without sleeping, and with no line. A driver that only
-//! polls never returns to its run, so the wait itself has to hold its answer back.
+//! Here a *poll* is a wait or pause that ends without sleeping, and with no line. A driver that
+//! only polls never returns to its run, so the wait itself has to hold its answer back.
 
 use std::cell::Cell;
 use std::future::{poll_fn, Future};
