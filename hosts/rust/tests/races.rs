@@ -83,11 +83,15 @@ fn a_run_finishes_while_another_thread_raises_a_line() {
 
 #[test]
 fn a_driver_with_its_own_wakers_finishes_while_another_thread_moves_the_clock() {
-    // A move is refused if the run has got further.
-    let busy: Call = |controller| _ = controller.move_toward(controller.now() + 1000);
+    // Nothing holds the clock between two pauses, so this stays clear of the limit in case the
+    // driver is held up there. A move is refused if the run has got further.
+    fn nudge(controller: &Controller) {
+        _ = controller.move_toward((controller.now() + 1000).min(900 * MILLISECOND));
+    }
+    let busy: Call = nudge;
     let sleepy: Call = |controller| {
         nap();
-        _ = controller.move_toward(controller.now() + 1000);
+        nudge(controller);
     };
     for (call, style) in [(busy, Style::Flags), (sleepy, Style::Flags), (busy, Style::Queue)] {
         for_each_run(call, |controller| {
