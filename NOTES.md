@@ -85,9 +85,14 @@ On follow-ups:
 - Removing the delay of a line that has none does nothing, and isn't refused.
 
 On limits:
-- A call panics in Rust if the machine has no stack, memory or thread left for it. With Linux's
-  default limit on memory mappings, a process has room for about 32,000 waits at once. Pauses, and
-  waits with a simulated deadline, don't count toward that.
+- A call panics in Rust if the machine has no stack, memory or thread left for it. A thread's stack
+  of 32 KB is enough, but on one of 16 KB, `Controller::new` is refused.
+- With Linux's default limit on memory mappings, a process has room for about 32,000 waits at once.
+  Pauses, and waits with a simulated deadline, don't count toward that. The next wait panics, and
+  the controller works again once some are dropped. With `RUST_BACKTRACE` on, the process may hang
+  as it prints that panic.
+- Giving a line each to a crowd of waits takes quadratic time. With one raise for each, 10,000
+  simulated waits took 0.13 s, and 100,000 took 41 s.
 - Skipping any number of one raise's repeats takes one step. A line takes that step for each of its
   repeating raises when it's scheduled again, or at the first move after it's delivered or
   acknowledged.
