@@ -182,3 +182,20 @@ fn a_follow_up_that_starts_while_a_wait_sleeps_wakes_it_once_and_holds_the_clock
     }
     assert_eq!(task.poll(), Ready(3));
 }
+
+#[test]
+fn a_delay_may_be_many_seconds() {
+    let controller = with_delay(10 * SECOND);
+    raise_and_acknowledge(&controller, 3);
+    assert_eq!(controller.run(60 * SECOND, next_line(&controller)), Ok((3, 10_000_000_000)));
+}
+
+#[test]
+fn a_line_whose_delay_was_removed_starts_no_follow_up_until_it_has_another() {
+    let controller = with_delay(100);
+    controller.remove_follow_up_delay(3).unwrap();
+    raise_and_acknowledge(&controller, 3);
+    controller.set_follow_up_delay(3, 200).unwrap();
+    raise_and_acknowledge(&controller, 3);
+    assert_eq!(controller.run(1000, next_line(&controller)), Ok((3, 200)));
+}

@@ -228,3 +228,14 @@ fn a_run_does_not_count_polls_in_block_on_in_another_run_or_on_another_controlle
     };
     assert_eq!(controller.run(1000, driver), Ok(()));
 }
+
+#[test]
+fn a_line_from_a_run_on_another_controller_starts_the_count_again() {
+    let (controller, other) = (Controller::new(8).unwrap(), with_line_3_at_50());
+    let driver = async {
+        time_out(&controller, ALLOWED).await;
+        assert_eq!(other.run(1000, other.wait()), Ok(3));
+        time_out(&controller, ALLOWED).await;
+    };
+    assert_eq!((controller.run(1000, driver), controller.now()), (Ok(()), 0));
+}

@@ -7,14 +7,14 @@ use std::future::{poll_fn, Future};
 use std::panic::{catch_unwind, resume_unwind, AssertUnwindSafe};
 use std::pin::pin;
 use std::sync::atomic::{AtomicBool, Ordering::SeqCst};
-use std::sync::{mpsc::channel, Arc};
-use std::task::Poll::Pending;
+use std::sync::{Arc, Barrier};
+use std::task::Poll::{Pending, Ready};
 use std::thread;
 use std::time::{Duration, Instant};
 
-use interrupts::{Controller, RunError, Wake};
+use interrupts::{Controller, Reason, RunError, Wake};
 use support::tasks::{all, all_with_lag, Job, Style};
-use support::{eventually, poll_with, waker_with, Random, Use, MILLISECOND, SECOND};
+use support::{eventually, poll_with, slow_waker, without_deadlock, Random, MILLISECOND, SECOND};
 
 type Call = fn(&Controller);
 
@@ -130,38 +130,54 @@ fn a_driver_of_two_tasks_finishes_while_another_thread_touches_an_unrelated_line
     }
 }
 
-/// Runs a driver that only polls its task once that's woken. As it first goes to sleep, another
-/// thread makes a call. Whichever thread wakes the task is held up before it does, and again until
-/// the run has ended.
+/// Runs a driver that only polls its task once that's woken. As the task first goes to sleep,
+/// `prompt` has another thread wake it, and the driver goes to sleep once that thread is in the
+/// waker. The thread is held up there, passes the wakeup on, and then calls `linger`.
+fn run_with_a_slow_waker<T>(
+    controller: &Controller,
+    limit: u64,
+    task: impl Future<Output = T>,
+    prompt: impl FnOnce(),
+    linger: impl Fn() + Send + Sync + 'static,
+) -> Result<T, RunError> {
+    let mut answer = None;
+    let held_up = async {
+        let mut task = pin!(task);
+        let own = poll_fn(|context| Ready(context.waker().clone())).await;
+        let (waker, entered) = slow_waker(Duration::from_millis(50), move || {
+            own.wake_by_ref();
+            linger();
+        });
+        assert!(poll_with(task.as_mut(), &waker).is_pending());
+        prompt();
+        entered.recv().unwrap();
+        let mut has_slept = false;
+        poll_fn(|_| if std::mem::replace(&mut has_slept, true) { Ready(()) } else { Pending })
+            .await;
+        answer = Some(task.await);
+    };
+    controller.run(limit, all(Style::Flags, vec![Box::pin(held_up)]))?;
+    Ok(answer.unwrap())
+}
+
+/// The same, where a new thread makes a call. Whichever thread wakes the task then stays in the
+/// waker until the run has ended.
 fn run_with_a_late_wakeup(
     controller: &Controller,
     limit: u64,
     task: impl Future,
     call: Call,
 ) -> Result<(), RunError> {
-    let (mut task, mut call) = (pin!(task), Some(call));
     let has_ended = Arc::new(AtomicBool::new(false));
+    let await_the_end = {
+        let has_ended = has_ended.clone();
+        move || assert!(eventually(|| has_ended.load(SeqCst)))
+    };
     thread::scope(|scope| {
-        let held_up = poll_fn(|context| {
-            let Some(call) = call.take() else { return task.as_mut().poll(context).map(drop) };
-            let (own, (enter, entered)) = (context.waker().clone(), channel());
-            let has_ended = has_ended.clone();
-            let waker = waker_with(move |how| {
-                if how == Use::Wake {
-                    enter.send(()).unwrap();
-                    thread::sleep(Duration::from_millis(50));
-                    own.wake_by_ref();
-                    assert!(eventually(|| has_ended.load(SeqCst)));
-                }
-            });
-            assert!(poll_with(task.as_mut(), &waker).is_pending());
-            scope.spawn(move || call(controller));
-            entered.recv().unwrap();
-            Pending
-        });
-        let outcome = controller.run(limit, all(Style::Flags, vec![Box::pin(held_up)]));
+        let start_call = || _ = scope.spawn(move || call(controller));
+        let outcome = run_with_a_slow_waker(controller, limit, task, start_call, await_the_end);
         has_ended.store(true, SeqCst);
-        outcome
+        outcome.map(drop)
     })
 }
 
@@ -191,6 +207,51 @@ fn a_run_waits_for_a_real_deadline_that_has_passed_to_wake_its_driver() {
     controller.schedule(3, 50).unwrap();
     let wait = controller.wait_until(Instant::now() + Duration::from_secs(1));
     assert_eq!(run_with_a_late_wakeup(&controller, SECOND, wait, |_| ()), Ok(()));
+}
+
+/// Two threads take turns, so the second run waits for a thread that has waited in a run itself.
+#[test]
+fn a_run_waits_for_a_thread_whose_own_run_has_ended() {
+    without_deadlock(|| {
+        let (controller, meeting) = (Controller::new(8).unwrap(), Barrier::new(2));
+        let meet = || _ = meeting.wait();
+        let run = || {
+            let outcome = run_with_a_slow_waker(&controller, 1000, controller.wait(), meet, || ());
+            meet();
+            (outcome, controller.now())
+        };
+        let raise = || {
+            meet();
+            controller.raise(3).unwrap();
+            meet();
+        };
+        thread::scope(|scope| {
+            let second = scope.spawn(|| {
+                raise();
+                run()
+            });
+            let first = run();
+            raise();
+            assert_eq!([first, second.join().unwrap()], [(Ok(3), 0); 2]);
+        });
+    });
+}
+
+#[test]
+fn a_run_stops_waiting_for_a_waker_that_panics() {
+    without_deadlock(|| {
+        let controller = Controller::new(8).unwrap();
+        let (waker, entered) = slow_waker(Duration::from_millis(200), || panic!("it's broken"));
+        let mut kept = pin!(controller.wait());
+        assert_eq!(poll_with(kept.as_mut(), &waker), Pending);
+        thread::scope(|scope| {
+            let device = scope.spawn(|| controller.raise(3));
+            entered.recv().unwrap();
+            let outcome = controller.run(1000, controller.pause_until(100));
+            assert_eq!(outcome, Err(RunError::Unfinished { now: 0, reason: Reason::ClockHeld }));
+            assert_eq!(device.join().unwrap_err().downcast_ref(), Some(&"it's broken"));
+        });
+    });
 }
 
 /// Holds this thread up, now and then.

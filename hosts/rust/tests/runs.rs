@@ -175,6 +175,30 @@ fn a_run_waits_neither_for_real_time_nor_for_another_task() {
 }
 
 #[test]
+fn a_run_moves_the_clock_for_a_wait_with_a_real_deadline() {
+    let controller = Controller::new(8).unwrap();
+    controller.schedule(3, 500 * MILLISECOND).unwrap();
+    let wait = controller.wait_until(Instant::now() + Duration::from_secs(3600));
+    assert_eq!((controller.run(SECOND, wait), controller.now()), (Ok(Wake::Line(3)), 500_000_000));
+}
+
+#[test]
+fn a_busy_line_keeps_a_loop_from_its_deadline() {
+    let controller = Controller::new(8).unwrap();
+    controller.schedule_repeating(3, 1000, 1000).unwrap();
+    let mut seen = Vec::new();
+    let driver = async {
+        while let Wake::Line(line) = controller.wait_until_simulated(2500).await {
+            seen.push(line);
+            controller.acknowledge(line).unwrap();
+            controller.pause_until(controller.now() + 1000).await;
+        }
+    };
+    assert_eq!(controller.run(10_000, driver), unfinished(10_000, LimitReached));
+    assert_eq!(seen, [3; 10]);
+}
+
+#[test]
 fn a_run_ends_if_the_clock_is_moved_past_its_limit() {
     let controller = Controller::new(8).unwrap();
     let driver = poll_fn(|_| {

@@ -6,12 +6,11 @@ mod support;
 use std::ffi::c_int;
 use std::future::Future;
 use std::pin::pin;
-use std::sync::mpsc::channel;
 use std::thread;
 use std::time::{Duration, Instant};
 
 use interrupts::{block_on, Controller, Wake};
-use support::{poll_with, waker_with, Use, HOUR};
+use support::{poll_with, slow_waker, HOUR};
 
 const BLOCKED_FOR: Duration = Duration::from_millis(500);
 
@@ -98,13 +97,7 @@ fn moving_the_clock_neither_wakes_a_thread_nor_passes_its_real_deadline() {
 #[test]
 fn a_run_sleeps_while_another_thread_is_held_up_in_a_waker() {
     let controller = Controller::new(8).unwrap();
-    let (enter, entered) = channel();
-    let waker = waker_with(move |how| {
-        if how == Use::Wake {
-            enter.send(()).unwrap();
-            thread::sleep(BLOCKED_FOR);
-        }
-    });
+    let (waker, entered) = slow_waker(BLOCKED_FOR, || ());
     let mut wait = pin!(controller.wait());
     assert!(poll_with(wait.as_mut(), &waker).is_pending());
     let run = async {

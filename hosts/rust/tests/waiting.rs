@@ -41,6 +41,18 @@ fn a_masked_line_wakes_nobody_until_it_is_unmasked() {
 }
 
 #[test]
+fn mask_bits_past_the_last_line_are_kept_and_mask_nothing() {
+    let controller = Controller::new(8).unwrap();
+    controller.set_mask(1 << 8 | 1 << 63);
+    controller.raise(0).unwrap();
+    controller.raise(7).unwrap();
+    for line in [0, 7] {
+        assert_eq!(Task::new(controller.wait()).poll(), Ready(line));
+    }
+    assert_eq!(controller.mask_word(), 1 << 8 | 1 << 63);
+}
+
+#[test]
 fn one_interrupt_wakes_a_task_once() {
     let controller = Controller::new(8).unwrap();
     controller.mask(2).unwrap();

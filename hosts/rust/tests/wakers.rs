@@ -6,24 +6,13 @@ use std::future::{poll_fn, Future};
 use std::panic::catch_unwind;
 use std::pin::pin;
 use std::sync::atomic::{AtomicBool, AtomicUsize, Ordering::SeqCst};
-use std::sync::{mpsc::channel, Arc, Barrier, Mutex};
+use std::sync::{Arc, Barrier, Mutex};
 use std::task::Poll::{Pending, Ready};
 use std::task::Waker;
 use std::thread;
-use std::time::Duration;
 
 use interrupts::{block_on, Acknowledgment, Controller, Reason, RunError, Wake};
-use support::{eventually, poll_with, waker_with, Task, Use};
-
-/// Turns a deadlock into a failure.
-fn without_deadlock(test: fn()) {
-    let (done, wait_for_done) = channel();
-    thread::spawn(move || {
-        test();
-        done.send(()).unwrap();
-    });
-    wait_for_done.recv_timeout(Duration::from_secs(30)).expect("it deadlocked or panicked");
-}
+use support::{eventually, poll_with, waker_with, without_deadlock, Task, Use};
 
 /// Polls a wait with a new waker, and raises a line at that waker's `nth` clone or drop. Returns
 /// false if the poll didn't have that many.

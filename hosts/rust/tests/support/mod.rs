@@ -7,9 +7,10 @@ use std::future::Future;
 use std::mem::ManuallyDrop;
 use std::pin::Pin;
 use std::sync::atomic::{AtomicUsize, Ordering::SeqCst};
+use std::sync::mpsc::{channel, Receiver};
 use std::sync::Arc;
 use std::task::{Context, Poll, RawWaker, RawWakerVTable, Wake, Waker};
-use std::thread::sleep;
+use std::thread::{self, sleep};
 use std::time::Duration;
 
 /// Lengths on the simulated clock.
@@ -24,6 +25,16 @@ pub fn eventually(is_true: impl Fn() -> bool) -> bool {
         sleep(Duration::from_millis(1));
         is_true()
     })
+}
+
+/// Turns a deadlock into a failure.
+pub fn without_deadlock(test: fn()) {
+    let (done, wait_for_done) = channel();
+    thread::spawn(move || {
+        test();
+        done.send(()).unwrap();
+    });
+    wait_for_done.recv_timeout(Duration::from_secs(30)).expect("it deadlocked or panicked");
 }
 
 /// Marsaglia's xorshift, so that a seed repeats its steps.
@@ -127,6 +138,23 @@ pub fn waker_with<F: Fn(Use) + Send + Sync + 'static>(hook: F) -> Waker {
 
     // SAFETY: The table's functions keep RawWaker's contract, and the hook is Send and Sync.
     unsafe { Waker::from_raw(raw(Arc::new(hook))) }
+}
+
+/// Makes a waker that holds up the thread that wakes it, and then acts. The receiver hears when a
+/// thread has come in.
+pub fn slow_waker(
+    delay: Duration,
+    act: impl Fn() + Send + Sync + 'static,
+) -> (Waker, Receiver<()>) {
+    let (enter, entered) = channel();
+    let waker = waker_with(move |how| {
+        if how == Use::Wake {
+            enter.send(()).unwrap();
+            sleep(delay);
+            act();
+        }
+    });
+    (waker, entered)
 }
 
 pub fn poll_with<F: Future + ?Sized>(future: Pin<&mut F>, waker: &Waker) -> Poll<F::Output> {
