@@ -2,16 +2,11 @@
 
 use std::any::Any;
 use std::collections::BTreeMap;
-use std::future::Future;
 use std::ops::{Range, RangeInclusive};
 use std::panic::catch_unwind;
-use std::pin::Pin;
-use std::sync::atomic::{
-    AtomicBool, AtomicU64, AtomicUsize,
-    Ordering::{Relaxed, SeqCst},
-};
-use std::sync::{Arc, Mutex, MutexGuard, Weak};
-use std::task::{Context, Poll, Wake, Waker};
+use std::sync::atomic::{AtomicBool, AtomicU64, AtomicUsize, Ordering::Relaxed};
+use std::sync::{Arc, MutexGuard};
+use std::task::Waker;
 use std::thread::{self, Thread};
 
 use crate::{Controller, State};
@@ -20,27 +15,21 @@ use crate::{Controller, State};
 #[derive(Debug)]
 pub(crate) struct Alarm {
     task: Waker,
-    /// This is only needed if the generated crate is given the alarm, and may ring it.
-    controller: Weak<Mutex<State>>,
     /// How many of the controller's alarms were set before it. This and the next two are only used
     /// under the controller's lock, so a run sees every wakeup as still to come, under way or over.
     number: AtomicU64,
     is_set: AtomicBool,
     /// The thread that's in the task's waker, or `NOBODY`.
     ringer: AtomicUsize,
-    /// While this is true, the generated crate's next wakeup clears it, and doesn't reach the task.
-    is_polling: AtomicBool,
 }
 
 impl Alarm {
-    pub(crate) fn new(task: &Waker, controller: Weak<Mutex<State>>) -> Arc<Self> {
+    pub(crate) fn new(task: &Waker) -> Arc<Self> {
         Arc::new(Self {
             task: task.clone(),
-            controller,
             number: AtomicU64::new(0),
             is_set: AtomicBool::new(true),
             ringer: AtomicUsize::new(NOBODY),
-            is_polling: AtomicBool::new(false),
         })
     }
 
@@ -67,38 +56,10 @@ impl Alarm {
         state
     }
 
-    /// Polls a call of the generated crate until it ends or sleeps. Stet's runtime yields if its
-    /// thread is held up. Passing that on would let the driver's other futures go first, so a run
-    /// would depend on how busy the machine is.
-    pub(crate) fn poll<F: Future>(self: Arc<Self>, mut call: Pin<&mut F>) -> Poll<F::Output> {
-        let waker = Waker::from(self.clone());
-        loop {
-            self.is_polling.store(true, SeqCst);
-            let answer = call.as_mut().poll(&mut Context::from_waker(&waker));
-            if self.is_polling.swap(false, SeqCst) || answer.is_ready() {
-                return answer;
-            }
-        }
-    }
-
     /// Drops it. A waker that panics then mustn't break a wait, which may be another task's, or may
     /// have taken a line.
     pub(crate) fn release(self: Arc<Self>) {
         _ = catch_unwind(|| drop(self));
-    }
-}
-
-/// This is how the generated crate wakes a task. One thread of its own does that for every deadline
-/// in the process, so a panic has to stop here. The panic hook has reported it by then.
-impl Wake for Alarm {
-    fn wake(self: Arc<Self>) {
-        if !self.is_polling.swap(false, SeqCst) {
-            _ = catch_unwind(move || {
-                if let Some(controller) = self.controller.upgrade().map(Controller) {
-                    drop(self.ring(&controller, controller.lock(), drop));
-                }
-            });
-        }
     }
 }
 

@@ -7,6 +7,7 @@
 mod alarm;
 mod executor;
 mod polls;
+mod relay;
 mod simulated;
 mod waiter;
 

@@ -4,7 +4,6 @@
 //! and sets its alarm under one lock, so no move comes between the two.
 
 use std::future::poll_fn;
-use std::sync::Weak;
 use std::task::Poll;
 
 use stet_interrupts::WaitStep;
@@ -41,7 +40,7 @@ pub(crate) async fn sleep<T>(
 ) -> T {
     let place = Place::new(controller, causes);
     poll_fn(|context| {
-        let alarm = Alarm::new(context.waker(), Weak::new());
+        let alarm = Alarm::new(context.waker());
         let mut state = controller.lock();
         let answer = look(&mut state);
         place.set(state, answer.is_pending().then_some(&alarm));

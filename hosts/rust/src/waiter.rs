@@ -10,7 +10,7 @@ use stet_waiting::stet::{BoxError, Micros};
 use stet_waiting::{Board, Deadline, Wake};
 
 use crate::alarm::{Alarm, Cause, Place};
-use crate::{Controller, STOPPED};
+use crate::{relay, Controller, STOPPED};
 
 /// The longest time that Stet takes, which is about 36,000 years.
 const MAX_MICROS: u128 = 1 << 60;
@@ -23,7 +23,7 @@ pub(crate) async fn wait(controller: &Controller, deadline: Option<Instant>) -> 
         // This comes first, so that any change that the call doesn't see wakes the task again.
         let alarm = waiter.register(context.waker());
         waiter.end_sleep_if_ready();
-        alarm.poll(call.as_mut())
+        relay::poll(controller, alarm, call.as_mut())
     })
     .await
     .expect(STOPPED)
@@ -55,9 +55,9 @@ impl<'a> Waiter<'a> {
         Self { controller, sleep: Mutex::new(None), place: Place::new(controller, &[Cause::Line]) }
     }
 
-    /// Returns the alarm to give the generated crate, in place of the task's own waker.
+    /// Sets a new alarm for the task, and returns it.
     fn register(&self, task: &Waker) -> Arc<Alarm> {
-        let alarm = Alarm::new(task, Arc::downgrade(&self.controller.0));
+        let alarm = Alarm::new(task);
         self.place.set(self.controller.lock(), Some(&alarm));
         alarm
     }
