@@ -4,36 +4,68 @@ use std::any::Any;
 use std::collections::BTreeMap;
 use std::ops::{Range, RangeInclusive};
 use std::panic::catch_unwind;
-use std::sync::atomic::{AtomicBool, AtomicU64, AtomicUsize, Ordering::Relaxed};
+use std::sync::atomic::{AtomicU64, AtomicUsize, Ordering::Relaxed};
 use std::sync::{Arc, MutexGuard};
 use std::task::Waker;
 use std::thread::{self, Thread};
 
 use crate::{Controller, State};
 
-/// Wakes the task that polled a wait, at most once. Each poll sets a new one.
+/// Wakes the task that polled a wait or pause, at most once. Each poll sets a new one.
 #[derive(Debug)]
 pub(crate) struct Alarm {
     task: Waker,
-    /// How many of the controller's alarms were set before it. This and the next two are only used
-    /// under the controller's lock, so a run sees every wakeup as still to come, under way or over.
+    /// How many of its controller's alarms were set before it. This and `wakeup` are only used under
+    /// the controller's lock, so their ordering is relaxed.
     number: AtomicU64,
-    is_set: AtomicBool,
-    /// The thread that's in the task's waker, or `NOBODY`.
-    ringer: AtomicUsize,
+    /// A packed `Wakeup`.
+    wakeup: AtomicUsize,
+}
+
+/// How far an alarm has got with waking its task. It only ever moves down this list.
+#[derive(Clone, Copy, PartialEq)]
+pub(crate) enum Wakeup {
+    ToCome,
+    /// This thread is in the task's waker.
+    UnderWay(ThreadMark),
+    /// The waker has returned or panicked, or the alarm was canceled before it rang.
+    Over,
+}
+
+impl Wakeup {
+    /// No thread's mark is 0 or 1, since it's an address.
+    fn pack(self) -> usize {
+        match self {
+            Self::ToCome => 0,
+            Self::Over => 1,
+            Self::UnderWay(ThreadMark(address)) => address,
+        }
+    }
+
+    fn unpack(word: usize) -> Self {
+        match word {
+            0 => Self::ToCome,
+            1 => Self::Over,
+            address => Self::UnderWay(ThreadMark(address)),
+        }
+    }
 }
 
 impl Alarm {
     pub(crate) fn new(task: &Waker) -> Arc<Self> {
-        Arc::new(Self {
-            task: task.clone(),
-            number: AtomicU64::new(0),
-            is_set: AtomicBool::new(true),
-            ringer: AtomicUsize::new(NOBODY),
-        })
+        let wakeup = AtomicUsize::new(Wakeup::ToCome.pack());
+        Arc::new(Self { task: task.clone(), number: AtomicU64::new(0), wakeup })
     }
 
-    /// Wakes the task if the alarm is still set, and lets go of the lock meanwhile. If the waker
+    pub(crate) fn wakeup(&self) -> Wakeup {
+        Wakeup::unpack(self.wakeup.load(Relaxed))
+    }
+
+    fn set_wakeup(&self, wakeup: Wakeup) {
+        self.wakeup.store(wakeup.pack(), Relaxed);
+    }
+
+    /// Wakes the task if that's still to come, and lets go of the lock meanwhile. If the waker
     /// panics, `on_panic` is given that.
     pub(crate) fn ring<'a>(
         &self,
@@ -41,19 +73,26 @@ impl Alarm {
         state: MutexGuard<'a, State>,
         on_panic: impl FnOnce(Box<dyn Any + Send>),
     ) -> MutexGuard<'a, State> {
-        if !self.is_set.swap(false, Relaxed) {
+        if self.wakeup() != Wakeup::ToCome {
             return state;
         }
-        self.ringer.store(this_thread(), Relaxed);
+        self.set_wakeup(Wakeup::UnderWay(ThreadMark::current()));
         drop(state);
 
         // It's woken by reference, since dropping a waker may free memory.
         catch_unwind(|| self.task.wake_by_ref()).unwrap_or_else(on_panic);
 
         let state = controller.lock();
-        self.ringer.store(NOBODY, Relaxed);
+        self.set_wakeup(Wakeup::Over);
         state.alarms.listeners.values().for_each(Thread::unpark);
         state
+    }
+
+    /// Stops it from ringing. A wakeup that's under way stays so, since a run may be waiting for it.
+    pub(crate) fn cancel(&self) {
+        if self.wakeup() == Wakeup::ToCome {
+            self.set_wakeup(Wakeup::Over);
+        }
     }
 
     /// Drops it. A waker that panics then mustn't break a wait, which may be another task's, or may
@@ -63,12 +102,15 @@ impl Alarm {
     }
 }
 
-const NOBODY: usize = 0;
+/// Tells a running thread from the others. `thread::current` may allocate, which a raise mustn't.
+#[derive(Clone, Copy, Debug, PartialEq, Eq, PartialOrd, Ord)]
+pub(crate) struct ThreadMark(usize);
 
-/// Tells this thread from the others. `thread::current` may allocate, which a raise mustn't.
-fn this_thread() -> usize {
-    thread_local!(static MARK: u8 = const { 0 });
-    MARK.with(|mark| std::ptr::from_ref(mark).addr())
+impl ThreadMark {
+    pub(crate) fn current() -> Self {
+        thread_local!(static MARK: u8 = const { 0 });
+        Self(MARK.with(|mark| std::ptr::from_ref(mark).addr()))
+    }
 }
 
 /// What a waiter sleeps until.
@@ -92,7 +134,7 @@ pub(crate) struct Alarms {
     next_waiter: u64,
     next_alarm: u64,
     /// The threads whose runs are asleep until an alarm has finished ringing.
-    listeners: BTreeMap<usize, Thread>,
+    listeners: BTreeMap<ThreadMark, Thread>,
 }
 
 impl Alarms {
@@ -124,7 +166,7 @@ impl Alarms {
     /// past it.
     pub(crate) fn next_set(&self, cause: Cause, waiters: &mut Range<u64>) -> Option<Arc<Alarm>> {
         let mut alarms = self.by_cause.range((cause, waiters.start)..(cause, waiters.end));
-        let ((_, waiter), alarm) = alarms.find(|(_, alarm)| alarm.is_set.load(Relaxed))?;
+        let ((_, waiter), alarm) = alarms.find(|(_, alarm)| alarm.wakeup() == Wakeup::ToCome)?;
         waiters.start = waiter + 1;
         Some(alarm.clone())
     }
@@ -138,15 +180,18 @@ impl Alarms {
         if due.peek().is_none() {
             return Backlog::Nothing;
         }
-        if due.any(|alarm| alarm.is_set.load(Relaxed)) {
+        if due.any(|alarm| alarm.wakeup() == Wakeup::ToCome) {
             return Backlog::Unrung;
         }
 
         // Any alarm may matter, since an executor may drop a wakeup for a task that another is
         // still waking. But a waker may itself be in a run, and runs mustn't wait for each other.
-        let all = self.by_cause.values().chain(&self.retired).filter(counts);
-        let mut ringers = all.map(|alarm| alarm.ringer.load(Relaxed)).filter(|&id| id != NOBODY);
-        if ringers.any(|id| id != this_thread() && !self.listeners.contains_key(&id)) {
+        let mut all = self.by_cause.values().chain(&self.retired).filter(counts);
+        let will_return =
+            |thread| thread != ThreadMark::current() && !self.listeners.contains_key(&thread);
+        if all
+            .any(|alarm| matches!(alarm.wakeup(), Wakeup::UnderWay(thread) if will_return(thread)))
+        {
             Backlog::Ringing
         } else {
             Backlog::Nothing
@@ -175,7 +220,7 @@ impl Alarms {
         }
         if let Some(replaced) = replaced {
             // The generated crate may still have it, and would ring it as the sleep ends.
-            replaced.is_set.store(false, Relaxed);
+            replaced.cancel();
             self.retired.push(replaced);
         }
         let (unused, held) =
@@ -196,10 +241,10 @@ pub(crate) enum Backlog {
 
 /// Lets go of the lock, and sleeps until an alarm has finished ringing or this thread is unparked.
 pub(crate) fn listen(controller: &Controller, mut state: MutexGuard<State>) {
-    state.alarms.listeners.insert(this_thread(), thread::current());
+    state.alarms.listeners.insert(ThreadMark::current(), thread::current());
     drop(state);
     thread::park();
-    controller.lock().alarms.listeners.remove(&this_thread());
+    controller.lock().alarms.listeners.remove(&ThreadMark::current());
 }
 
 /// One wait's or pause's place among a controller's alarms, which it gives up when it's dropped.
