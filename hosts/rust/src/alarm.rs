@@ -7,7 +7,6 @@ use std::panic::catch_unwind;
 use std::sync::atomic::{AtomicU64, AtomicUsize, Ordering::Relaxed};
 use std::sync::{Arc, MutexGuard};
 use std::task::Waker;
-use std::thread::{self, Thread};
 
 use crate::{Controller, State};
 
@@ -57,6 +56,10 @@ impl Alarm {
         Arc::new(Self { task: task.clone(), number: AtomicU64::new(0), wakeup })
     }
 
+    pub(crate) fn number(&self) -> u64 {
+        self.number.load(Relaxed)
+    }
+
     pub(crate) fn wakeup(&self) -> Wakeup {
         Wakeup::unpack(self.wakeup.load(Relaxed))
     }
@@ -84,7 +87,7 @@ impl Alarm {
 
         let state = controller.lock();
         self.set_wakeup(Wakeup::Over);
-        state.alarms.listeners.values().for_each(Thread::unpark);
+        state.listeners.wake_all();
         state
     }
 
@@ -133,8 +136,6 @@ pub(crate) struct Alarms {
     retired: Vec<Arc<Alarm>>,
     next_waiter: u64,
     next_alarm: u64,
-    /// The threads whose runs are asleep until an alarm has finished ringing.
-    listeners: BTreeMap<ThreadMark, Thread>,
 }
 
 impl Alarms {
@@ -171,31 +172,18 @@ impl Alarms {
         Some(alarm.clone())
     }
 
-    /// Returns what stands between a run and giving up. `met` is the causes that have come, and
-    /// `numbers` covers the alarms that may be its driver's.
-    pub(crate) fn backlog(&self, met: RangeInclusive<Cause>, numbers: &Range<u64>) -> Backlog {
-        let counts = |alarm: &&Arc<Alarm>| numbers.contains(&alarm.number.load(Relaxed));
-        let due = self.by_cause.range((*met.start(), 0)..=(*met.end(), u64::MAX));
-        let mut due = due.map(|(_, alarm)| alarm).filter(counts).peekable();
-        if due.peek().is_none() {
-            return Backlog::Nothing;
-        }
-        if due.any(|alarm| alarm.wakeup() == Wakeup::ToCome) {
-            return Backlog::Unrung;
-        }
+    /// Returns the alarms that are set for these causes.
+    pub(crate) fn for_causes(
+        &self,
+        causes: RangeInclusive<Cause>,
+    ) -> impl Iterator<Item = &Arc<Alarm>> {
+        let keys = (*causes.start(), 0)..=(*causes.end(), u64::MAX);
+        self.by_cause.range(keys).map(|(_, alarm)| alarm)
+    }
 
-        // Any alarm may matter, since an executor may drop a wakeup for a task that another is
-        // still waking. But a waker may itself be in a run, and runs mustn't wait for each other.
-        let mut all = self.by_cause.values().chain(&self.retired).filter(counts);
-        let will_return =
-            |thread| thread != ThreadMark::current() && !self.listeners.contains_key(&thread);
-        if all
-            .any(|alarm| matches!(alarm.wakeup(), Wakeup::UnderWay(thread) if will_return(thread)))
-        {
-            Backlog::Ringing
-        } else {
-            Backlog::Nothing
-        }
+    /// Returns every alarm, including those that have been replaced and may still be ringing.
+    pub(crate) fn all(&self) -> impl Iterator<Item = &Arc<Alarm>> {
+        self.by_cause.values().chain(&self.retired)
     }
 
     /// Replaces or removes a waiter's alarm, whose causes are the same each time. Returns the
@@ -228,23 +216,6 @@ impl Alarms {
         self.retired = held;
         unused
     }
-}
-
-/// The wakeups that have yet to reach the waits and pauses that could end.
-pub(crate) enum Backlog {
-    Nothing,
-    /// The call that has to ring an alarm hasn't got to it.
-    Unrung,
-    /// Another thread is still in a waker.
-    Ringing,
-}
-
-/// Lets go of the lock, and sleeps until an alarm has finished ringing or this thread is unparked.
-pub(crate) fn listen(controller: &Controller, mut state: MutexGuard<State>) {
-    state.alarms.listeners.insert(ThreadMark::current(), thread::current());
-    drop(state);
-    thread::park();
-    controller.lock().alarms.listeners.remove(&ThreadMark::current());
 }
 
 /// One wait's or pause's place among a controller's alarms, which it gives up when it's dropped.

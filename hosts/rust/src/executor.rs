@@ -11,7 +11,7 @@ use std::sync::Arc;
 use std::task::{Context, Poll, Wake, Waker};
 use std::thread::{self, Thread};
 
-use crate::alarm::{listen, Backlog};
+use crate::idle::idle;
 use crate::polls::{Outer, Polls};
 use crate::{Controller, TimeHasPassed};
 
@@ -68,47 +68,11 @@ fn drive<T>(
         if let Poll::Ready(result) = answer {
             return Ok(result);
         }
-        if !sleeper.take_wakeup() {
-            now = idle(controller, limit, now, &sleeper)?;
+        if !sleeper.is_woken() {
+            now = idle(controller, limit, now, || sleeper.is_woken())?;
         }
-    }
-}
-
-/// Moves the clock for a driver that's asleep, and returns its reading once the driver should be
-/// polled again. That's when it's been woken, or the clock has moved on from `before`.
-fn idle(
-    controller: &Controller,
-    limit: u64,
-    before: u64,
-    sleeper: &Sleeper,
-) -> Result<u64, RunError> {
-    let mut state = controller.lock();
-    // No later alarm is the driver's. Each of these rings once, so busy threads can't keep it here.
-    let alarms = state.alarms.alarms_so_far();
-    loop {
-        // A move is only refused if another thread has taken the clock past the limit.
-        let now = state.move_toward(limit).unwrap_or_else(|passed| passed.now);
-        if now.min(limit) > before {
-            controller.wake_due(state, now);
-            sleeper.take_wakeup();
-            return Ok(now);
-        }
-
-        // What holds the clock may be the driver's own wait, whose wakeup is on its way.
-        match state.alarms.backlog(state.causes_met(), &alarms) {
-            Backlog::Unrung => controller.wake_due(state, now),
-            Backlog::Ringing => listen(controller, state),
-            Backlog::Nothing if sleeper.take_wakeup() => return Ok(now),
-            Backlog::Nothing => {
-                // A move only stops short for a wait or pause that could end.
-                let reason = if now >= limit { Reason::LimitReached } else { Reason::ClockHeld };
-                return Err(RunError::Unfinished { now, reason });
-            }
-        }
-        if sleeper.take_wakeup() {
-            return Ok(now);
-        }
-        state = controller.lock();
+        // The next poll answers every wakeup so far. One that was left would cause another.
+        sleeper.take_wakeup();
     }
 }
 
@@ -165,6 +129,10 @@ struct Sleeper {
 impl Sleeper {
     fn new() -> Arc<Self> {
         Arc::new(Self { thread: thread::current(), is_woken: AtomicBool::new(false) })
+    }
+
+    fn is_woken(&self) -> bool {
+        self.is_woken.load(SeqCst)
     }
 
     fn take_wakeup(&self) -> bool {

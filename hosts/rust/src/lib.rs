@@ -6,6 +6,7 @@
 
 mod alarm;
 mod executor;
+mod idle;
 mod polls;
 mod relay;
 mod simulated;
@@ -19,6 +20,7 @@ use std::time::Instant;
 
 use alarm::{Alarms, Cause};
 pub use executor::{block_on, Reason, RunError};
+use idle::Listeners;
 use polls::counted;
 use stet_interrupts::stet::Error;
 pub use stet_interrupts::ControllerScheduleFailure as ScheduleError;
@@ -41,6 +43,7 @@ pub struct Controller(Arc<Mutex<State>>);
 struct State {
     lines: stet_interrupts::Controller,
     alarms: Alarms,
+    listeners: Listeners,
 }
 
 impl State {
@@ -59,7 +62,7 @@ impl State {
     }
 
     fn move_toward(&mut self, time: u64) -> Result<u64, TimeHasPassed> {
-        let Self { lines, alarms } = self;
+        let Self { lines, alarms, .. } = self;
         lines.move_toward(time, alarms.is_line_awaited(), alarms.earliest_time()).map_err(refusal)
     }
 }
@@ -68,7 +71,8 @@ impl Controller {
     /// Makes a controller with 1 to 64 lines, numbered from 0. None is pending or masked.
     pub fn new(line_count: u8) -> Result<Self, CallError> {
         let lines = stet_interrupts::Controller::new(line_count)?;
-        Ok(Self(Arc::new(Mutex::new(State { lines, alarms: Alarms::default() }))))
+        let state = State { lines, alarms: Alarms::default(), listeners: Listeners::default() };
+        Ok(Self(Arc::new(Mutex::new(state))))
     }
 
     /// Makes a line pending, even if it's masked.
