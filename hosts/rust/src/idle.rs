@@ -6,7 +6,7 @@
 //!
 //! - *To come.* The run rings it, and doesn't wait for the call that should have.
 //! - *Under way.* The run sleeps until the waker returns, or the driver is woken.
-//! - *Over.* Then the driver has been woken already.
+//! - *Over.* Then the driver has been woken, or another wakeup that's under way will wake it.
 //!
 //! So a run only gives up if it finds no wakeup of the first two kinds, and *after that* finds its
 //! driver still asleep.

@@ -5,8 +5,10 @@
 #![forbid(unsafe_code)]
 
 mod alarm;
+mod alarms;
 mod executor;
 mod idle;
+mod place;
 mod polls;
 mod relay;
 mod simulated;
@@ -18,7 +20,7 @@ use std::panic::resume_unwind;
 use std::sync::{Arc, Mutex, MutexGuard, PoisonError};
 use std::time::Instant;
 
-use alarm::{Alarms, Cause};
+use alarms::{Alarms, Cause};
 pub use executor::{block_on, Reason, RunError};
 use idle::Listeners;
 use polls::counted;
@@ -218,7 +220,7 @@ impl Controller {
         for &cause in causes {
             let mut waiters = state.alarms.waiters_so_far();
             while cause != Cause::Line || state.has_ready_line() {
-                let Some(alarm) = state.alarms.next_set(cause, &mut waiters) else { break };
+                let Some(alarm) = state.alarms.next_to_ring(cause, &mut waiters) else { break };
                 state = alarm.ring(self, state, |panic| _ = first_panic.get_or_insert(panic));
             }
         }

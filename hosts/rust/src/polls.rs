@@ -9,7 +9,7 @@ use std::pin::pin;
 use std::sync::{Arc, Mutex};
 use std::task::Poll;
 
-use crate::alarm::Cause;
+use crate::alarms::Cause;
 use crate::{simulated, Controller, State, Wake};
 
 /// How many polls a driver may make while the clock stands still and it gets no line.

@@ -8,7 +8,9 @@ use std::task::Poll;
 
 use stet_interrupts::WaitStep;
 
-use crate::alarm::{Alarm, Cause, Place};
+use crate::alarm::Alarm;
+use crate::alarms::Cause;
+use crate::place::Place;
 use crate::{Controller, State, Wake, STOPPED};
 
 pub(crate) async fn wait(controller: &Controller, deadline: u64) -> Wake {

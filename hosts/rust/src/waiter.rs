@@ -9,7 +9,9 @@ use std::time::Instant;
 use stet_waiting::stet::{BoxError, Micros};
 use stet_waiting::{Board, Deadline, Wake};
 
-use crate::alarm::{Alarm, Cause, Place};
+use crate::alarm::Alarm;
+use crate::alarms::Cause;
+use crate::place::Place;
 use crate::{relay, Controller, STOPPED};
 
 /// The longest time that Stet takes, which is about 36,000 years.
