@@ -98,7 +98,7 @@ applies. Its message gives both too.
 
 | `Reason` | What happened |
 |-|-|
-| `PolledWithoutSleeping` | While the clock stood still and the driver got no line, 1,000,000 of its waits and pauses ended without sleeping. The next that would have done so gave no answer. |
+| `PolledWithoutSleeping` | While the clock stood still and the driver got no line, it *spun* 1,000,000 times: a wait or pause ended without sleeping. The next that would have done so gave no answer. |
 | `LimitReached` | The driver is asleep, and the clock is at or past the limit. |
 | `ClockHeld` | The driver is asleep, and a wait or pause that could end holds the clock. Look for one that was polled and then kept, in the driver or outside it. |
 
@@ -108,7 +108,7 @@ be made, or for a real deadline.
 ### What to watch for
 - **A run can't stop a driver that spins in any other way.** The test hangs if its driver loops
   without waiting, yields for ever, or keeps raising a line and taking it. So it does if the driver
-  polls inside `block_on`, or on another controller.
+  spins inside `block_on`, or on another controller.
 - **Several drivers belong in one run.** Join them into one future. With a run for each, one
   driver's wait holds the clock against the other's run, which ends unfinished.
 - **A run outruns real deadlines.** It moves the clock at once, so `wait_until` with 10 ms to go
@@ -232,7 +232,7 @@ The Stet code of all these can't panic, unless memory runs out.
   waking a task when its line or its time comes is only tested.
 - The clock's proofs trust the Rust crate to say which waits and pauses are under way, and whether a
   wait has slept. Pauses and runs are all in Rust. That includes refusing a run's limit, counting
-  its driver's polls, and deciding when and why it gives up.
+  its driver's spins, and deciding when and why it gives up.
 - The real wait's proofs trust the Rust crate for the time that's left, and Stet's runtime for
   whether it's canceled. They stop at the sleep that it asks for. That the sleep lasts until a line
   is ready or its time is up, so that the wait neither spins nor ends late, is only tested.
@@ -248,7 +248,7 @@ The Stet code of all these can't panic, unless memory runs out.
 - A wait keeps to its `Instant`. On a clock that the tests move, a waiter that runs 1 ns before its
   deadline gets its line, one that runs at it times out, and a sleeper is woken about a millisecond
   after it. A stall in the middle of a poll doesn't move the deadline. A deadline that has passed
-  makes a poll. Deadlines up to 32 years off are waited out on that clock, and up to 20 ms on the
+  means no sleep. Deadlines up to 32 years off are waited out on that clock, and up to 20 ms on the
   real one.
 - A dropped wait takes no line.
 - A thread that's blocked on any wait or pause sleeps: it uses under 50 ms of processor time in

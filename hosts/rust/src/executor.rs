@@ -12,12 +12,12 @@ use std::task::{Context, Poll, Wake, Waker};
 use std::thread::{self, Thread};
 
 use crate::idle::idle;
-use crate::polls::{Outer, Polls};
+use crate::spins::{Outer, Spins};
 use crate::{Controller, TimeHasPassed};
 
 /// Runs a future on this thread, which sleeps whenever the future does.
 pub fn block_on<T>(future: impl Future<Output = T>) -> T {
-    // Inside a driver, a poll that gave no answer would block the run for ever.
+    // Inside a driver, a spin that gave no answer would block the run for ever.
     let _outer = Outer::set_aside();
     let sleeper = Sleeper::new();
     let waker = Waker::from(sleeper.clone());
@@ -39,7 +39,7 @@ pub(crate) fn run<T>(
 ) -> Result<T, RunError> {
     let outcome = drive(controller, limit, driver);
     if let Err(RunError::Unfinished { now, reason: Reason::PolledWithoutSleeping }) = outcome {
-        // If the driver was only lent, the poll that gave no answer is still under way.
+        // If the driver was only lent, the spin that gave no answer is still under way.
         controller.wake_due(controller.lock(), now);
     }
     outcome
@@ -58,10 +58,10 @@ fn drive<T>(
     let sleeper = Sleeper::new();
     let waker = Waker::from(sleeper.clone());
     let mut driver = pin!(driver);
-    let mut polls = Polls::new(controller);
+    let mut spins = Spins::new(controller);
     loop {
-        let answer = polls.count(|| driver.as_mut().poll(&mut Context::from_waker(&waker)));
-        if polls.are_too_many() {
+        let answer = spins.count(|| driver.as_mut().poll(&mut Context::from_waker(&waker)));
+        if spins.are_too_many() {
             let reason = Reason::PolledWithoutSleeping;
             return Err(RunError::Unfinished { now: controller.now(), reason });
         }

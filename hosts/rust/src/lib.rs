@@ -9,9 +9,9 @@ mod alarms;
 mod executor;
 mod idle;
 mod place;
-mod polls;
 mod relay;
 mod simulated;
+mod spins;
 mod waiter;
 
 use std::future::Future;
@@ -23,7 +23,7 @@ use std::time::Instant;
 use alarms::{Alarms, Cause};
 pub use executor::{block_on, Reason, RunError};
 use idle::Listeners;
-use polls::counted;
+use spins::counted;
 use stet_interrupts::stet::Error;
 pub use stet_interrupts::ControllerScheduleFailure as ScheduleError;
 pub use stet_interrupts::ControllerSetFollowUpDelayFailure as DelayError;
@@ -123,7 +123,7 @@ impl Controller {
     }
 
     /// Like [`wait`](Self::wait), but gives up once `deadline` passes. A line that's ready at the
-    /// start is returned whatever the deadline, so one in the past makes this a poll.
+    /// start is returned whatever the deadline, so with one in the past, this never sleeps.
     pub async fn wait_until(&self, deadline: Instant) -> Wake {
         counted(self, || waiter::wait(self, Some(deadline))).await
     }
@@ -192,7 +192,7 @@ impl Controller {
 
     /// Runs a driver on this thread, and moves the clock toward `limit` whenever the driver is
     /// asleep. Once it's asleep and the clock can go no further, it's dropped, and the run is
-    /// unfinished. So it is if the driver [polls without sleeping](Reason::PolledWithoutSleeping).
+    /// unfinished. So it is if the driver [spins for too long](Reason::PolledWithoutSleeping).
     ///
     /// It may wait for another thread to finish waking a task, but never for a call that's yet to
     /// be made, or for a real deadline.

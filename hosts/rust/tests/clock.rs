@@ -137,10 +137,10 @@ fn a_line_that_is_ready_when_a_wait_begins_beats_a_deadline_that_has_come() {
     let controller = Controller::new(8).unwrap();
     controller.move_toward(100).unwrap();
     for deadline in [0, 99, 100] {
-        let poll = || Task::new(controller.wait_until_simulated(deadline)).poll_once();
-        assert_eq!(poll(), Ready(Wake::Timeout));
+        let look = || Task::new(controller.wait_until_simulated(deadline)).poll_once();
+        assert_eq!(look(), Ready(Wake::Timeout));
         controller.raise(3).unwrap();
-        assert_eq!(poll(), Ready(Wake::Line(3)));
+        assert_eq!(look(), Ready(Wake::Line(3)));
     }
 }
 

@@ -86,7 +86,7 @@ fn for_each_rounding(test: impl Fn(&Clock, &Controller, Instant)) {
 }
 
 #[test]
-fn a_deadline_that_has_come_makes_a_poll() {
+fn a_wait_whose_deadline_has_come_ends_without_sleeping() {
     let _clock = Clock::starting_at(0);
     let controller = Controller::new(8).unwrap();
     for ago in [Duration::ZERO, NANOSECOND, Duration::from_secs(1 << 50)] {

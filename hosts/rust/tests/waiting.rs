@@ -8,7 +8,8 @@ use std::time::{Duration, Instant};
 use interrupts::{block_on, Acknowledgment, Controller, Wake};
 use support::Task;
 
-fn poll(controller: &Controller) -> Wake {
+/// Takes a line if one is ready, and never sleeps.
+fn look(controller: &Controller) -> Wake {
     block_on(controller.wait_until(Instant::now()))
 }
 
@@ -19,7 +20,7 @@ fn lines_raised_before_a_wait_come_once_each_and_lowest_first() {
     for line in 0..64 {
         assert_eq!(Task::new(controller.wait()).poll(), Ready(line));
     }
-    assert_eq!(poll(&controller), Wake::Timeout);
+    assert_eq!(look(&controller), Wake::Timeout);
     assert_eq!(controller.pending_word(), u64::MAX);
     assert_eq!(controller.acknowledge(63), Ok(Acknowledgment::Cleared));
 }
@@ -36,7 +37,7 @@ fn a_masked_line_wakes_nobody_until_it_is_unmasked() {
         unmask(&controller);
         assert!(task.is_woken());
         assert_eq!(task.poll(), Ready(3));
-        assert_eq!(poll(&controller), Wake::Timeout);
+        assert_eq!(look(&controller), Wake::Timeout);
     }
 }
 

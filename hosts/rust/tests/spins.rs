@@ -1,4 +1,4 @@
-//! Drivers whose waits and pauses end without sleeping.
+//! Drivers that spin: their waits and pauses end without sleeping, and with no line.
 
 mod support;
 
@@ -26,13 +26,14 @@ fn with_line_3_at_50() -> Controller {
     controller
 }
 
-async fn poll(controller: &Controller) -> Wake {
+/// Takes a line if one is ready, and never sleeps.
+async fn look(controller: &Controller) -> Wake {
     controller.wait_until_simulated(controller.now()).await
 }
 
 async fn time_out(controller: &Controller, count: u64) {
     for _ in 0..count {
-        assert_eq!(poll(controller).await, Wake::Timeout);
+        assert_eq!(look(controller).await, Wake::Timeout);
     }
 }
 
@@ -51,7 +52,7 @@ fn expect_a_run_to_stop(step: impl AsyncFn(&Controller)) {
 }
 
 #[test]
-fn a_run_stops_a_driver_that_polls_for_a_line() {
+fn a_run_stops_a_driver_that_keeps_looking_for_a_line() {
     expect_a_run_to_stop(async |controller| time_out(controller, 1).await);
 }
 
@@ -61,7 +62,7 @@ fn a_run_stops_a_driver_that_keeps_pausing_until_now() {
 }
 
 #[test]
-fn a_driver_may_poll_as_often_again_once_the_clock_has_moved() {
+fn a_driver_may_spin_as_often_again_once_the_clock_has_moved() {
     let controller = with_line_3_at_50();
     let driver = async {
         time_out(&controller, ALLOWED).await;
@@ -73,9 +74,9 @@ fn a_driver_may_poll_as_often_again_once_the_clock_has_moved() {
 }
 
 #[test]
-fn nothing_stops_polls_outside_a_run() {
+fn nothing_stops_spins_outside_a_run() {
     let controller = with_line_3_at_50();
-    assert_eq!(controller.run(1000, poll(&controller)), Ok(Wake::Timeout));
+    assert_eq!(controller.run(1000, look(&controller)), Ok(Wake::Timeout));
     assert!(catch_unwind(|| controller.run(1000, async { panic!("a broken driver") })).is_err());
     assert_eq!(Task::new(time_out(&controller, ALLOWED + 1)).poll(), Ready(()));
 }
@@ -84,10 +85,10 @@ async fn poll_once<F: Future>(mut future: Pin<&mut F>) -> Poll<F::Output> {
     poll_fn(|context| Ready(future.as_mut().poll(context))).await
 }
 
-const KINDS_OF_POLL: usize = 5;
+const KINDS_OF_SPIN: usize = 5;
 
 /// Ends without sleeping, and with no line.
-async fn any_poll(controller: &Controller, kind: usize) {
+async fn any_spin(controller: &Controller, kind: usize) {
     match kind {
         0 => time_out(controller, 1).await,
         1 => assert_eq!(controller.wait_until_simulated(0).await, Wake::Timeout),
@@ -97,7 +98,7 @@ async fn any_poll(controller: &Controller, kind: usize) {
     }
 }
 
-/// Does something that isn't a poll of the driver's, gives it no line and leaves the clock alone.
+/// Does something that isn't a spin of the driver's, gives it no line and leaves the clock alone.
 async fn anything_else(controller: &Controller, random: &mut Random) {
     match random.below(5) {
         0 => assert!(poll_once(pin!(controller.wait())).await.is_pending()),
@@ -138,7 +139,7 @@ async fn any_progress(controller: &Controller, kind: usize) {
         0 => controller.pause_until(controller.now() + 1).await,
         1 => _ = controller.move_toward(controller.now() + 1).unwrap(),
         2 => assert_eq!(controller.wait().await, 4),
-        3 => assert_eq!(poll(controller).await, Wake::Line(4)),
+        3 => assert_eq!(look(controller).await, Wake::Line(4)),
         4 => assert_eq!(controller.wait_until(Instant::now()).await, Wake::Line(4)),
         5 => assert_eq!(block_on(controller.wait()), 4),
         _ => {
@@ -150,9 +151,9 @@ async fn any_progress(controller: &Controller, kind: usize) {
     }
 }
 
-/// Makes just as many polls as are allowed. The last few are of any kind, among other things.
-async fn use_up_the_polls(controller: &Controller, random: &mut Random) {
-    // This one sleeps, so it's no poll, although the clock stands still.
+/// Makes just as many spins as are allowed. The last few are of any kind, among other things.
+async fn use_up_the_spins(controller: &Controller, random: &mut Random) {
+    // This one sleeps, so it's no spin, although the clock stands still.
     let mut wait = pin!(controller.wait_until(Instant::now() + Duration::from_millis(20)));
     let has_slept = poll_once(wait.as_mut()).await.is_pending();
     time_out(controller, ALLOWED - 101).await;
@@ -162,23 +163,23 @@ async fn use_up_the_polls(controller: &Controller, random: &mut Random) {
         time_out(controller, 1).await;
     }
     for _ in 0..100 {
-        any_poll(controller, random.below(KINDS_OF_POLL)).await;
+        any_spin(controller, random.below(KINDS_OF_SPIN)).await;
         anything_else(controller, random).await;
     }
 }
 
 #[test]
-fn any_driver_gets_just_a_million_polls_after_the_clock_moves_or_it_gets_a_line() {
+fn any_driver_gets_just_a_million_spins_after_the_clock_moves_or_it_gets_a_line() {
     for kind in 0..KINDS_OF_PROGRESS {
         let (controller, mut random) = (Controller::new(8).unwrap(), Random(1 << (20 + kind)));
         let mut has_had_them_all = false;
         let outcome = controller.run(1000, async {
-            use_up_the_polls(&controller, &mut random).await;
+            use_up_the_spins(&controller, &mut random).await;
             any_progress(&controller, kind).await;
-            use_up_the_polls(&controller, &mut random).await;
+            use_up_the_spins(&controller, &mut random).await;
             has_had_them_all = true;
-            any_poll(&controller, kind % KINDS_OF_POLL).await;
-            panic!("a poll too many was answered, after progress of kind {kind}");
+            any_spin(&controller, kind % KINDS_OF_SPIN).await;
+            panic!("a spin too many was answered, after progress of kind {kind}");
         });
         assert!(has_had_them_all, "it was stopped early, after progress of kind {kind}");
         assert_eq!(outcome, stopped_at(controller.now()));
@@ -187,19 +188,19 @@ fn any_driver_gets_just_a_million_polls_after_the_clock_moves_or_it_gets_a_line(
 
 /// The driver goes on to get a line and end, and the clock is at the limit too.
 #[test]
-fn nothing_that_follows_a_poll_too_many_changes_how_the_run_ends() {
+fn nothing_that_follows_a_spin_too_many_changes_how_the_run_ends() {
     let controller = Controller::new(8).unwrap();
     let driver = async {
         time_out(&controller, ALLOWED).await;
-        assert_eq!(poll_once(pin!(poll(&controller))).await, Pending);
+        assert_eq!(poll_once(pin!(look(&controller))).await, Pending);
         any_progress(&controller, 2).await;
-        assert_eq!(poll_once(pin!(poll(&controller))).await, Pending);
+        assert_eq!(poll_once(pin!(look(&controller))).await, Pending);
     };
     assert_eq!(controller.run(0, driver), stopped_at(0));
 }
 
 #[test]
-fn a_poll_too_many_that_outlives_its_run_holds_the_clock_and_then_gets_its_line() {
+fn a_spin_too_many_that_outlives_its_run_holds_the_clock_and_then_gets_its_line() {
     for (style, is_moved) in [(Style::Join, true), (Style::Flags, false), (Style::Queue, false)] {
         let controller = with_line_3_at_50();
         let task = async {
@@ -218,7 +219,7 @@ fn a_poll_too_many_that_outlives_its_run_holds_the_clock_and_then_gets_its_line(
 }
 
 #[test]
-fn a_run_does_not_count_polls_in_block_on_in_another_run_or_on_another_controller() {
+fn a_run_does_not_count_spins_in_block_on_in_another_run_or_on_another_controller() {
     let (controller, other) = (with_line_3_at_50(), with_line_3_at_50());
     let driver = async {
         time_out(&controller, ALLOWED).await;
