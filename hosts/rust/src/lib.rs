@@ -6,6 +6,7 @@
 
 mod alarm;
 mod alarms;
+mod ending;
 mod executor;
 mod idle;
 mod place;
@@ -136,7 +137,7 @@ impl Controller {
 
     /// Sleeps until the simulated clock reaches `time`. It takes no line, and no line wakes it.
     pub async fn pause_until(&self, time: u64) {
-        counted(self, || simulated::pause(self, time)).await;
+        counted(self, || simulated::pause(self, time)).await
     }
 
     /// Reads the simulated clock, which starts at 0 and only changes when it's moved.

@@ -6,12 +6,12 @@
 //! [`PolledWithoutSleeping`]: crate::Reason::PolledWithoutSleeping
 
 use std::cell::Cell;
-use std::future::{poll_fn, Future};
-use std::pin::pin;
+use std::future::Future;
 use std::sync::{Arc, Mutex};
 use std::task::Poll;
 
 use crate::alarms::Cause;
+use crate::ending::Ending;
 use crate::{simulated, Controller, State, Wake};
 
 /// How many spins a driver may make while the clock stands still and it gets no line.
@@ -72,29 +72,39 @@ impl Drop for Outer {
     }
 }
 
+/// What a wait or a pause ends with.
+pub(crate) trait Answer {
+    fn is_line(&self) -> bool;
+}
+
+impl Answer for Wake {
+    fn is_line(&self) -> bool {
+        matches!(self, Wake::Line(_))
+    }
+}
+
+impl Answer for () {
+    fn is_line(&self) -> bool {
+        false
+    }
+}
+
 /// Runs the wait or pause that `start` makes. A spin too many gives no answer in its run. It has
 /// taken nothing, so it can start again if it's kept for longer.
-pub(crate) async fn counted<F>(controller: &Controller, start: impl Fn() -> F) -> Wake
+pub(crate) async fn counted<T: Answer, F>(controller: &Controller, start: impl Fn() -> F) -> T
 where
-    F: Future<Output = Wake>,
+    F: Future<Output = Ending<T>>,
 {
     loop {
-        let (mut wait, mut has_slept) = (pin!(start()), false);
-        let wake = poll_fn(|context| {
-            let answer = wait.as_mut().poll(context);
-            has_slept |= answer.is_pending();
-            answer
-        })
-        .await;
-        match wake {
-            Wake::Line(_) => LINES.set(LINES.get() + 1),
-            Wake::Timeout if has_slept || add_spin(controller) => {}
-            Wake::Timeout => {
-                hold_back(controller).await;
-                continue;
-            }
+        let Ending { answer, has_slept } = start().await;
+        if answer.is_line() {
+            LINES.set(LINES.get() + 1);
+            return answer;
         }
-        return wake;
+        if has_slept || add_spin(controller) {
+            return answer;
+        }
+        hold_back(controller).await;
     }
 }
 
@@ -113,9 +123,9 @@ fn add_spin(controller: &Controller) -> bool {
 /// Sleeps until the run has ended. It holds the clock, as any wait that could end does.
 async fn hold_back(controller: &Controller) {
     let now = controller.now();
-    let look = |state: &mut State| match Spins::current(controller) {
+    let look = |state: &mut State, _| match Spins::current(controller) {
         Some(spins) if spins.are_too_many() && state.now() == now => Poll::Pending,
         _ => Poll::Ready(()),
     };
-    simulated::sleep(controller, &[Cause::Time(now)], look).await
+    simulated::sleep(controller, &[Cause::Time(now)], look).await;
 }

@@ -11,24 +11,25 @@ use stet_waiting::{Board, Deadline, Wake};
 
 use crate::alarm::Alarm;
 use crate::alarms::Cause;
+use crate::ending::{until_answered, Ending};
 use crate::place::Place;
 use crate::{relay, Controller, STOPPED};
 
 /// The longest time that Stet takes, which is about 36,000 years.
 const MAX_MICROS: u128 = 1 << 60;
 
-pub(crate) async fn wait(controller: &Controller, deadline: Option<Instant>) -> Wake {
+pub(crate) async fn wait(controller: &Controller, deadline: Option<Instant>) -> Ending<Wake> {
     let waiter = Waiter::new(controller);
     let deadline = Until(deadline);
     let mut call = pin!(stet_waiting::wait(&waiter, &deadline));
-    poll_fn(|context| {
+    let Ending { answer, has_slept } = until_answered(|context, _| {
         // This comes first, so that any change that the call doesn't see wakes the task again.
         let alarm = waiter.register(context.waker());
         waiter.end_sleep_if_ready();
         relay::poll(controller, alarm, call.as_mut())
     })
-    .await
-    .expect(STOPPED)
+    .await;
+    Ending { answer: answer.expect(STOPPED), has_slept }
 }
 
 struct Until(Option<Instant>);
