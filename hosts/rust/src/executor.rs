@@ -37,19 +37,6 @@ pub(crate) fn run<T>(
     limit: u64,
     driver: impl Future<Output = T>,
 ) -> Result<T, RunError> {
-    let outcome = drive(controller, limit, driver);
-    if let Err(RunError::Unfinished { now, reason: Reason::PolledWithoutSleeping }) = outcome {
-        // If the driver was only lent, the spin that gave no answer is still under way.
-        controller.wake_due(controller.lock(), now);
-    }
-    outcome
-}
-
-fn drive<T>(
-    controller: &Controller,
-    limit: u64,
-    driver: impl Future<Output = T>,
-) -> Result<T, RunError> {
     let mut now = controller.now();
     if limit < now {
         return Err(RunError::TimeHasPassed(TimeHasPassed { time: limit, now }));
@@ -57,23 +44,29 @@ fn drive<T>(
 
     let sleeper = Sleeper::new();
     let waker = Waker::from(sleeper.clone());
-    let mut driver = pin!(driver);
     let mut spins = Spins::new(controller);
-    loop {
-        let answer = spins.count(|| driver.as_mut().poll(&mut Context::from_waker(&waker)));
-        if spins.are_too_many() {
-            let reason = Reason::PolledWithoutSleeping;
-            return Err(RunError::Unfinished { now: controller.now(), reason });
+    let stopped_at = {
+        let mut driver = pin!(driver);
+        loop {
+            let answer = spins.count(|| driver.as_mut().poll(&mut Context::from_waker(&waker)));
+            if spins.are_too_many() {
+                break controller.now();
+            }
+            if let Poll::Ready(result) = answer {
+                return Ok(result);
+            }
+            if !sleeper.is_woken() {
+                now = idle(controller, limit, now, || sleeper.is_woken())?;
+            }
+            // The next poll answers every wakeup so far. One that was left would cause another.
+            sleeper.take_wakeup();
         }
-        if let Poll::Ready(result) = answer {
-            return Ok(result);
-        }
-        if !sleeper.is_woken() {
-            now = idle(controller, limit, now, || sleeper.is_woken())?;
-        }
-        // The next poll answers every wakeup so far. One that was left would cause another.
-        sleeper.take_wakeup();
-    }
+    };
+
+    // The driver has been dropped. If it was only lent, the spin that gave no answer lives on, and
+    // can now begin again.
+    controller.wake_due(controller.lock(), stopped_at);
+    Err(RunError::Unfinished { now: stopped_at, reason: Reason::PolledWithoutSleeping })
 }
 
 /// Why a run didn't give its driver's result.

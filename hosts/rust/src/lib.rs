@@ -1,7 +1,14 @@
 //! A simulated interrupt controller, which a test harness's devices and drivers share.
 //!
-//! The rules are in the generated crates. This one adds what they can't hold: a lock, and the
-//! wakers of the tasks that are waiting.
+//! Two crates that are generated from Stet hold the proved rules: one for the lines and the
+//! simulated clock, and one for a wait with a real deadline, or none. This crate is only tested. It
+//! puts the controller behind a lock, wakes tasks, and adds pauses and runs.
+//!
+//! - `waiter` and `relay` run a wait in real time. `simulated` has the waits and pauses on the
+//!   simulated clock, and `ending` has the loop that they all share.
+//! - Each one keeps a `place` among its controller's `alarms`, where an `alarm` wakes its task.
+//! - `executor` has [`block_on`] and runs. `idle` decides when a run gives up on a driver that's
+//!   asleep, and `spins` stops one that never sleeps.
 #![forbid(unsafe_code)]
 
 mod alarm;
