@@ -5,11 +5,9 @@ mod support;
 use std::task::Poll::Ready;
 
 use interrupts::Acknowledgment::{Cleared, Discarded, NotPending};
-use interrupts::{Controller, DelayError, NoSuchLine, Reason, RunError, Wake, ZeroDelay};
-use support::{Task, SECOND};
-
-const UNFINISHED: Result<(), RunError> =
-    Err(RunError::Unfinished { now: SECOND, reason: Reason::LimitReached });
+use interrupts::Reason::LimitReached;
+use interrupts::{Controller, DelayError, NoSuchLine, Wake, ZeroDelay};
+use support::{unfinished, Task, SECOND};
 
 /// Makes a controller of 8 lines, whose line 3 has this delay.
 fn with_delay(delay: u64) -> Controller {
@@ -84,7 +82,7 @@ fn a_device_does_one_job_at_a_time() {
             seen.push(next_line(&controller).await);
         }
     };
-    assert_eq!(controller.run(SECOND, driver), UNFINISHED);
+    assert_eq!(controller.run(SECOND, driver), unfinished::<()>(SECOND, LimitReached));
     assert_eq!((seen, controller.now()), (vec![(3, 100)], SECOND));
 }
 
@@ -117,7 +115,7 @@ fn changing_or_removing_a_delay_leaves_a_follow_up_as_it_is() {
             controller.remove_follow_up_delay(3).unwrap();
         }
     };
-    assert_eq!(controller.run(SECOND, driver), UNFINISHED);
+    assert_eq!(controller.run(SECOND, driver), unfinished::<()>(SECOND, LimitReached));
     assert_eq!(seen, [(3, 100), (3, 600)]);
 }
 

@@ -4,7 +4,6 @@ mod support;
 
 use std::cell::RefCell;
 use std::future::{poll_fn, Future};
-use std::panic::{catch_unwind, resume_unwind, AssertUnwindSafe};
 use std::pin::pin;
 use std::sync::atomic::{AtomicBool, Ordering::SeqCst};
 use std::sync::{Arc, Barrier};
@@ -12,9 +11,11 @@ use std::task::Poll::{Pending, Ready};
 use std::thread;
 use std::time::{Duration, Instant};
 
-use interrupts::{Controller, Reason, RunError, Wake};
+use interrupts::Reason::ClockHeld;
+use interrupts::{Controller, RunError, Wake};
 use support::tasks::{all, all_with_lag, Job, Style};
-use support::{eventually, poll_with, slow_waker, without_deadlock, Random, MILLISECOND, SECOND};
+use support::{eventually, poll_with, slow_waker, unfinished, while_repeating, without_deadlock};
+use support::{Random, MILLISECOND, SECOND};
 
 type Call = fn(&Controller);
 
@@ -27,26 +28,10 @@ fn nap() {
     thread::sleep(Duration::from_micros(100));
 }
 
-/// Runs a test while another thread keeps making a call.
-fn while_repeating<T>(mut call: impl FnMut() + Send, test: impl FnOnce() -> T) -> T {
-    let is_done = AtomicBool::new(false);
-    let outcome = thread::scope(|scope| {
-        scope.spawn(|| {
-            while !is_done.load(SeqCst) {
-                call();
-            }
-        });
-        let outcome = catch_unwind(AssertUnwindSafe(test));
-        is_done.store(true, SeqCst);
-        outcome
-    });
-    outcome.unwrap_or_else(|panic| resume_unwind(panic))
-}
-
 fn for_each_run(call: Call, test: impl Fn(&Controller)) {
     for _ in 0..runs() {
         let controller = Controller::new(8).unwrap();
-        while_repeating(|| call(&controller), || test(&controller));
+        while_repeating([|| call(&controller)], || test(&controller));
     }
 }
 
@@ -248,7 +233,7 @@ fn a_run_stops_waiting_for_a_waker_that_panics() {
             let device = scope.spawn(|| controller.raise(3));
             entered.recv().unwrap();
             let outcome = controller.run(1000, controller.pause_until(100));
-            assert_eq!(outcome, Err(RunError::Unfinished { now: 0, reason: Reason::ClockHeld }));
+            assert_eq!(outcome, unfinished(0, ClockHeld));
             assert_eq!(device.join().unwrap_err().downcast_ref(), Some(&"it's broken"));
         });
     });
@@ -310,7 +295,7 @@ fn any_good_driver_finishes_whatever_other_threads_call() {
     for seed in 1..=20 * runs() {
         let controller = &Controller::new(8).unwrap();
         controller.schedule_repeating(0, 100, 100).unwrap();
-        let [one, other] = [seed << 20, seed << 40].map(Random).map(|mut random| {
+        let calls = [seed << 20, seed << 40].map(Random).map(|mut random| {
             move || {
                 make_any_call(controller, &mut random);
                 lag();
@@ -318,6 +303,6 @@ fn any_good_driver_finishes_whatever_other_threads_call() {
         });
         let driver = any_task(controller, &mut Random(seed << 30), (seed % 4) as u8);
         let run = || controller.run(u64::MAX, driver);
-        assert_eq!(while_repeating(one, || while_repeating(other, run)), Ok(()), "seed {seed}");
+        assert_eq!(while_repeating(calls, run), Ok(()), "seed {seed}");
     }
 }

@@ -2,20 +2,16 @@
 
 mod support;
 
-use std::future::{pending, poll_fn, Future};
+use std::future::{pending, poll_fn};
 use std::rc::Rc;
 use std::sync::mpsc::channel;
 use std::task::Poll::{Pending, Ready};
 use std::thread;
 use std::time::{Duration, Instant};
 
-use interrupts::Reason::{self, ClockHeld, LimitReached, PolledWithoutSleeping};
+use interrupts::Reason::{ClockHeld, LimitReached, PolledWithoutSleeping};
 use interrupts::{Acknowledgment, Controller, RunError, TimeHasPassed, Wake};
-use support::{Task, HOUR, MICROSECOND, MILLISECOND, SECOND};
-
-fn unfinished<T>(now: u64, reason: Reason) -> Result<T, RunError> {
-    Err(RunError::Unfinished { now, reason })
-}
+use support::{poll_once, unfinished, Task, HOUR, MICROSECOND, MILLISECOND, SECOND};
 
 /// The ticket's case 1.
 #[test]
@@ -228,7 +224,7 @@ fn a_wait_that_is_kept_across_a_pause_holds_the_clock_and_the_run_says_so() {
         controller.schedule(3, 50).unwrap();
         controller.run(limit, async {
             let mut wait = Box::pin(controller.wait());
-            assert!(poll_fn(|context| Ready(wait.as_mut().poll(context))).await.is_pending());
+            assert!(poll_once(wait.as_mut()).await.is_pending());
             let _kept = is_kept.then_some(wait);
             controller.pause_until(100).await;
             (controller.now(), controller.pending_word())

@@ -2,23 +2,20 @@
 
 mod support;
 
-use std::future::{poll_fn, Future};
+use std::future::poll_fn;
 use std::panic::catch_unwind;
-use std::pin::{pin, Pin};
-use std::task::Poll::{self, Pending, Ready};
+use std::pin::pin;
+use std::task::Poll::{Pending, Ready};
 use std::task::Waker;
 use std::thread;
 use std::time::{Duration, Instant};
 
-use interrupts::{block_on, Controller, Reason, RunError, Wake};
+use interrupts::Reason::PolledWithoutSleeping;
+use interrupts::{block_on, Controller, Wake};
 use support::tasks::{all, Style};
-use support::{poll_with, Random, Task};
+use support::{poll_once, poll_with, unfinished, Random, Task};
 
 const ALLOWED: u64 = 1_000_000;
-
-fn stopped_at(now: u64) -> Result<(), RunError> {
-    Err(RunError::Unfinished { now, reason: Reason::PolledWithoutSleeping })
-}
 
 fn with_line_3_at_50() -> Controller {
     let controller = Controller::new(8).unwrap();
@@ -46,7 +43,7 @@ fn expect_a_run_to_stop(step: impl AsyncFn(&Controller)) {
             count += 1;
         }
     };
-    assert_eq!(controller.run(1000, driver), stopped_at(0));
+    assert_eq!(controller.run(1000, driver), unfinished(0, PolledWithoutSleeping));
     assert_eq!(count, ALLOWED);
     assert_eq!((controller.run(1000, controller.wait()), controller.now()), (Ok(3), 50));
 }
@@ -79,10 +76,6 @@ fn nothing_stops_spins_outside_a_run() {
     assert_eq!(controller.run(1000, look(&controller)), Ok(Wake::Timeout));
     assert!(catch_unwind(|| controller.run(1000, async { panic!("a broken driver") })).is_err());
     assert_eq!(Task::new(time_out(&controller, ALLOWED + 1)).poll(), Ready(()));
-}
-
-async fn poll_once<F: Future>(mut future: Pin<&mut F>) -> Poll<F::Output> {
-    poll_fn(|context| Ready(future.as_mut().poll(context))).await
 }
 
 const KINDS_OF_SPIN: usize = 5;
@@ -182,7 +175,7 @@ fn any_driver_gets_just_a_million_spins_after_the_clock_moves_or_it_gets_a_line(
             panic!("a spin too many was answered, after progress of kind {kind}");
         });
         assert!(has_had_them_all, "it was stopped early, after progress of kind {kind}");
-        assert_eq!(outcome, stopped_at(controller.now()));
+        assert_eq!(outcome, unfinished(controller.now(), PolledWithoutSleeping));
     }
 }
 
@@ -196,7 +189,7 @@ fn nothing_that_follows_a_spin_too_many_changes_how_the_run_ends() {
         any_progress(&controller, 2).await;
         assert_eq!(poll_once(pin!(look(&controller))).await, Pending);
     };
-    assert_eq!(controller.run(0, driver), stopped_at(0));
+    assert_eq!(controller.run(0, driver), unfinished(0, PolledWithoutSleeping));
 }
 
 #[test]
@@ -208,7 +201,7 @@ fn a_spin_too_many_that_outlives_its_run_holds_the_clock_and_then_gets_its_line(
             assert_eq!(controller.wait_until(Instant::now()).await, Wake::Line(4));
         };
         let mut driver = all(style, vec![Box::pin(task)]);
-        assert_eq!(controller.run(1000, &mut driver), stopped_at(0));
+        assert_eq!(controller.run(1000, &mut driver), unfinished(0, PolledWithoutSleeping));
         // A move would wake it, even if the run's end hadn't.
         if is_moved {
             assert_eq!(controller.move_toward(100), Ok(0));

@@ -3,9 +3,7 @@
 mod support;
 
 use std::future::{poll_fn, Future};
-use std::panic::{catch_unwind, resume_unwind, AssertUnwindSafe};
 use std::pin::pin;
-use std::sync::atomic::{AtomicBool, Ordering::SeqCst};
 use std::sync::mpsc::{channel, Receiver};
 use std::sync::Barrier;
 use std::task::Poll;
@@ -13,10 +11,7 @@ use std::thread;
 use std::time::{Duration, Instant};
 
 use interrupts::{block_on, Acknowledgment, Controller, Wake};
-use support::Task;
-
-/// Only a lost interrupt takes this long.
-const PATIENCE: Duration = Duration::from_secs(30);
+use support::{two_movers, while_repeating, without_deadlock, Task, PATIENCE};
 
 /// Raises a line `rounds` times, and expects one report of it each time before it goes on.
 fn run_device(controller: &Controller, line: u8, rounds: usize, reports: &Receiver<()>) {
@@ -52,8 +47,7 @@ fn a_lone_driver_never_sleeps_through_a_raise() {
 
 #[test]
 fn block_on_keeps_a_wakeup_that_comes_while_its_future_parks_the_thread() {
-    let (done, wait_for_done) = channel();
-    thread::spawn(move || {
+    without_deadlock(|| {
         let mut has_polled = false;
         block_on(poll_fn(|context| {
             if std::mem::replace(&mut has_polled, true) {
@@ -63,9 +57,7 @@ fn block_on_keeps_a_wakeup_that_comes_while_its_future_parks_the_thread() {
             thread::park_timeout(Duration::ZERO);
             Poll::Pending
         }));
-        done.send(()).unwrap();
     });
-    wait_for_done.recv_timeout(PATIENCE).expect("a wakeup was lost");
 }
 
 fn wait_briefly(controller: &Controller) -> Option<u8> {
@@ -91,28 +83,25 @@ fn wait_and_give_up(controller: &Controller) -> Option<u8> {
 fn each_raise_reaches_one_driver_while_waits_time_out_and_are_dropped() {
     let controller = &Controller::new(64).unwrap();
     let (senders, receivers): (Vec<_>, Vec<_>) = (0..64).map(|_| channel()).unzip();
-    let is_done = AtomicBool::new(false);
-    let outcomes: Vec<_> = thread::scope(|scope| {
-        for wait in [wait_briefly, wait_briefly, wait_and_give_up, wait_and_give_up] {
-            let (senders, is_done) = (&senders, &is_done);
-            scope.spawn(move || {
-                while !is_done.load(SeqCst) {
-                    if let Some(line) = wait(controller) {
-                        senders[usize::from(line)].send(()).unwrap();
-                    }
-                }
-            });
+    let drivers = [wait_briefly, wait_briefly, wait_and_give_up, wait_and_give_up].map(|wait| {
+        let senders = &senders;
+        move || {
+            if let Some(line) = wait(controller) {
+                senders[usize::from(line)].send(()).unwrap();
+            }
         }
-        let start_device = |(line, reports)| {
-            scope.spawn(move || {
-                run_device(controller, line, 300, &reports);
-                reports
-            })
-        };
-        let devices: Vec<_> = (0..).zip(receivers).map(start_device).collect();
-        let outcomes = devices.into_iter().map(|device| device.join()).collect();
-        is_done.store(true, SeqCst);
-        outcomes
+    });
+    let outcomes: Vec<_> = while_repeating(drivers, || {
+        thread::scope(|scope| {
+            let start_device = |(line, reports)| {
+                scope.spawn(move || {
+                    run_device(controller, line, 300, &reports);
+                    reports
+                })
+            };
+            let devices: Vec<_> = (0..).zip(receivers).map(start_device).collect();
+            devices.into_iter().map(|device| device.join()).collect()
+        })
     });
     for reports in outcomes {
         assert!(reports.unwrap().try_recv().is_err(), "a line was delivered twice");
@@ -120,35 +109,12 @@ fn each_raise_reaches_one_driver_while_waits_time_out_and_are_dropped() {
     assert_eq!(controller.pending_word(), 0);
 }
 
-/// Runs a test while two other threads keep moving the clock.
-fn with_movers(controller: &Controller, test: impl FnOnce()) {
-    let is_done = AtomicBool::new(false);
-    let outcome = thread::scope(|scope| {
-        for _ in 0..2 {
-            scope.spawn(|| {
-                let mut last = 0;
-                while !is_done.load(SeqCst) {
-                    // It's refused if another thread has got further.
-                    let now = controller.move_toward(last + 1000).unwrap_or_else(|late| late.now);
-                    assert!(now >= last, "the clock went back");
-                    last = now;
-                    thread::yield_now();
-                }
-            });
-        }
-        let outcome = catch_unwind(AssertUnwindSafe(test));
-        is_done.store(true, SeqCst);
-        outcome
-    });
-    outcome.unwrap_or_else(|panic| resume_unwind(panic))
-}
-
 /// Between its waits, the driver holds the clock with a pause that it doesn't poll again.
 #[test]
 fn threads_that_move_the_clock_neither_cause_a_timeout_nor_break_a_tie() {
     let controller = &Controller::new(8).unwrap();
     let mut hold = Task::asleep(controller.pause_until(100));
-    with_movers(controller, move || {
+    while_repeating(two_movers(controller), move || {
         for round in 1..2000 {
             let (start, deadline) = (round * 100, round * 100 + 100);
             let is_tie = round % 2 == 0;
@@ -172,7 +138,7 @@ fn threads_that_move_the_clock_neither_cause_a_timeout_nor_break_a_tie() {
 #[test]
 fn a_run_finishes_while_other_threads_move_the_clock_too() {
     let controller = &Controller::new(8).unwrap();
-    with_movers(controller, || {
+    while_repeating(two_movers(controller), || {
         let driver = async {
             for _ in 0..200_000 {
                 controller.pause_until(controller.now() + 500).await;

@@ -11,8 +11,9 @@ use std::task::Poll::{Pending, Ready};
 use std::task::Waker;
 use std::thread;
 
-use interrupts::{block_on, Acknowledgment, Controller, Reason, RunError, Wake};
-use support::{eventually, poll_with, waker_with, without_deadlock, Task, Use};
+use interrupts::Reason::ClockHeld;
+use interrupts::{block_on, Acknowledgment, Controller, Wake};
+use support::{eventually, poll_with, unfinished, waker_with, without_deadlock, Task, Use};
 
 /// Polls a wait with a new waker, and raises a line at that waker's `nth` clone or drop. Returns
 /// false if the poll didn't have that many.
@@ -326,10 +327,7 @@ fn wakers_on_two_threads_may_each_start_a_run() {
             if how == Use::Wake {
                 both_are_in.wait();
                 let outcome = runner.run(1000, runner.pause_until(100));
-                assert_eq!(
-                    outcome,
-                    Err(RunError::Unfinished { now: 0, reason: Reason::ClockHeld })
-                );
+                assert_eq!(outcome, unfinished(0, ClockHeld));
             }
         });
         let mut waits = [(); 2].map(|()| Box::pin(controller.wait()));
@@ -375,6 +373,6 @@ fn a_run_ends_even_if_there_is_always_a_call_under_way() {
             HAS_ENDED.store(true, SeqCst);
             outcome
         });
-        assert_eq!(outcome, Err(RunError::Unfinished { now: 50, reason: Reason::ClockHeld }));
+        assert_eq!(outcome, unfinished(50, ClockHeld));
     });
 }

@@ -3,15 +3,18 @@
 
 pub mod tasks;
 
-use std::future::Future;
+use std::future::{poll_fn, Future};
 use std::mem::ManuallyDrop;
+use std::panic::{catch_unwind, resume_unwind, AssertUnwindSafe};
 use std::pin::Pin;
-use std::sync::atomic::{AtomicUsize, Ordering::SeqCst};
+use std::sync::atomic::{AtomicBool, AtomicUsize, Ordering::SeqCst};
 use std::sync::mpsc::{channel, Receiver};
 use std::sync::Arc;
 use std::task::{Context, Poll, RawWaker, RawWakerVTable, Wake, Waker};
 use std::thread::{self, sleep};
 use std::time::Duration;
+
+use interrupts::{Controller, Reason, RunError};
 
 /// Lengths on the simulated clock.
 pub const MICROSECOND: u64 = 1000;
@@ -19,11 +22,52 @@ pub const MILLISECOND: u64 = 1000 * MICROSECOND;
 pub const SECOND: u64 = 1000 * MILLISECOND;
 pub const HOUR: u64 = 3600 * SECOND;
 
+/// Only a deadlock or a lost wakeup takes this long.
+pub const PATIENCE: Duration = Duration::from_secs(30);
+
+pub fn unfinished<T>(now: u64, reason: Reason) -> Result<T, RunError> {
+    Err(RunError::Unfinished { now, reason })
+}
+
 /// Gives another thread about 30 seconds to make something true. It doesn't read the clock.
 pub fn eventually(is_true: impl Fn() -> bool) -> bool {
     (0..30_000).any(|_| {
         sleep(Duration::from_millis(1));
         is_true()
+    })
+}
+
+/// Runs a test while other threads keep making these calls, one thread for each.
+pub fn while_repeating<T>(
+    calls: impl IntoIterator<Item = impl FnMut() + Send>,
+    test: impl FnOnce() -> T,
+) -> T {
+    let is_done = &AtomicBool::new(false);
+    let outcome = thread::scope(|scope| {
+        for mut call in calls {
+            scope.spawn(move || {
+                while !is_done.load(SeqCst) {
+                    call();
+                }
+            });
+        }
+        let outcome = catch_unwind(AssertUnwindSafe(test));
+        is_done.store(true, SeqCst);
+        outcome
+    });
+    outcome.unwrap_or_else(|panic| resume_unwind(panic))
+}
+
+/// Makes two calls to repeat, each of which moves the clock on a little.
+pub fn two_movers(controller: &Controller) -> [impl FnMut() + Send + '_; 2] {
+    [0, 0].map(|mut last| {
+        move || {
+            // It's refused if another thread has got further.
+            let now = controller.move_toward(last + 1000).unwrap_or_else(|late| late.now);
+            assert!(now >= last, "the clock went back");
+            last = now;
+            thread::yield_now();
+        }
     })
 }
 
@@ -34,7 +78,7 @@ pub fn without_deadlock(test: fn()) {
         test();
         done.send(()).unwrap();
     });
-    wait_for_done.recv_timeout(Duration::from_secs(30)).expect("it deadlocked or panicked");
+    wait_for_done.recv_timeout(PATIENCE).expect("it deadlocked or panicked");
 }
 
 /// Marsaglia's xorshift, so that a seed repeats its steps.
@@ -159,4 +203,9 @@ pub fn slow_waker(
 
 pub fn poll_with<F: Future + ?Sized>(future: Pin<&mut F>, waker: &Waker) -> Poll<F::Output> {
     future.poll(&mut Context::from_waker(waker))
+}
+
+/// Polls a future from inside a driver, and goes on whether or not it has ended.
+pub async fn poll_once<F: Future>(mut future: Pin<&mut F>) -> Poll<F::Output> {
+    poll_fn(|context| Poll::Ready(future.as_mut().poll(context))).await
 }
