@@ -17,7 +17,8 @@ use std::task::Poll::{Pending, Ready};
 use std::time::{Duration, Instant};
 
 use interrupts::{Controller, Wake};
-use support::{eventually, poll_with, waker_with, Task, Use};
+use support::wakers::{broken_waker, waker_with, Use};
+use support::{eventually, poll_with, Task};
 
 const NANOSECOND: Duration = Duration::from_nanos(1);
 
@@ -296,7 +297,7 @@ fn a_waker_that_panics_at_its_deadline_does_not_stop_another_controllers_deadlin
     let clock = Clock::starting_at(0);
     let (one, other) = (Controller::new(8).unwrap(), Controller::new(8).unwrap());
     let (first, second) = (Instant::now() + TICK, Instant::now() + TICK * 3);
-    let waker = waker_with(|how| assert!(how != Use::Wake, "this waker is broken"));
+    let waker = broken_waker();
     let mut broken = pin!(one.wait_until(first));
     assert_eq!(poll_with(broken.as_mut(), &waker), Pending);
     let mut task = Task::asleep(other.wait_until(second));

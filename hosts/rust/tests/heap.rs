@@ -9,13 +9,13 @@ use std::cell::Cell;
 use std::ffi::c_void;
 use std::hint::black_box;
 use std::sync::atomic::{AtomicBool, Ordering::SeqCst};
-use std::sync::{Arc, Mutex};
 use std::task::Poll::{Pending, Ready};
 use std::thread;
 use std::time::{Duration, Instant};
 
 use interrupts::{block_on, Acknowledgment, Controller, Wake};
-use support::{eventually, poll_with, waker_with, Task, Use};
+use support::wakers::{on_wake, DoomedWait};
+use support::{eventually, poll_with, Task};
 
 thread_local! {
     static HEAP_CALLS: Cell<usize> = const { Cell::new(0) };
@@ -154,23 +154,16 @@ fn waking_a_driver_in_block_on_keeps_off_the_heap() {
 #[test]
 fn raising_keeps_off_the_heap_if_the_wait_ends_as_it_is_woken() {
     let controller = Controller::new(8).unwrap();
-    let driver = controller.clone();
-    let wait = Arc::new(Mutex::new(Some(Box::pin(async move { driver.wait().await }))));
-    let waker = waker_with({
-        let wait = wait.clone();
-        move |how| {
-            if how == Use::Wake {
-                // What the waker itself does isn't counted.
-                let before = HEAP_CALLS.get();
-                *wait.lock().unwrap() = None;
-                HEAP_CALLS.set(before);
-            }
-        }
-    });
-    assert_eq!(poll_with(wait.lock().unwrap().as_mut().unwrap().as_mut(), &waker), Pending);
-    drop(waker);
+    let wait = DoomedWait::new(&controller);
+    let dropper = wait.dropper();
+    wait.sleep_with(&on_wake(move || {
+        // What the waker itself does isn't counted.
+        let before = HEAP_CALLS.get();
+        dropper.wake_by_ref();
+        HEAP_CALLS.set(before);
+    }));
     assert_eq!(heap_calls(|| controller.raise(3).unwrap()), 0);
-    assert!(wait.lock().unwrap().is_none());
+    assert!(wait.is_dropped());
 }
 
 /// Now and then, the driver's thread has ended before the raise returns.
@@ -190,11 +183,9 @@ fn waking_a_thread_that_then_ends_keeps_off_the_heap() {
 fn raising_keeps_off_the_heap_while_a_run_waits_for_it_to_end() {
     static IS_WAKING: AtomicBool = AtomicBool::new(false);
     let controller = Controller::new(8).unwrap();
-    let waker = waker_with(|how| {
-        if how == Use::Wake {
-            IS_WAKING.store(true, SeqCst);
-            thread::sleep(Duration::from_millis(200));
-        }
+    let waker = on_wake(|| {
+        IS_WAKING.store(true, SeqCst);
+        thread::sleep(Duration::from_millis(200));
     });
     let mut wait = Box::pin(controller.wait());
     assert_eq!(poll_with(wait.as_mut(), &waker), Pending);

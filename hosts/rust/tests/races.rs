@@ -14,7 +14,8 @@ use std::time::{Duration, Instant};
 use interrupts::Reason::ClockHeld;
 use interrupts::{Controller, RunError, Wake};
 use support::tasks::{all, all_with_lag, Job, Style};
-use support::{eventually, poll_with, slow_waker, unfinished, while_repeating, without_deadlock};
+use support::wakers::slow_waker;
+use support::{eventually, poll_with, unfinished, while_repeating, without_deadlock};
 use support::{Random, MILLISECOND, SECOND};
 
 type Call = fn(&Controller);

@@ -10,7 +10,8 @@ use std::thread;
 use std::time::{Duration, Instant};
 
 use interrupts::{block_on, Controller, Wake};
-use support::{poll_with, slow_waker, HOUR};
+use support::wakers::slow_waker;
+use support::{poll_with, HOUR};
 
 const BLOCKED_FOR: Duration = Duration::from_millis(500);
 

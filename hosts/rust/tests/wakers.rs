@@ -8,12 +8,12 @@ use std::pin::pin;
 use std::sync::atomic::{AtomicBool, AtomicUsize, Ordering::SeqCst};
 use std::sync::{Arc, Barrier, Mutex};
 use std::task::Poll::{Pending, Ready};
-use std::task::Waker;
 use std::thread;
 
 use interrupts::Reason::ClockHeld;
 use interrupts::{block_on, Acknowledgment, Controller, Wake};
-use support::{eventually, poll_with, unfinished, waker_with, without_deadlock, Task, Use};
+use support::wakers::{broken_waker, on_wake, waker_with, DoomedWait, Use};
+use support::{eventually, poll_with, unfinished, without_deadlock, Task};
 
 /// Polls a wait with a new waker, and raises a line at that waker's `nth` clone or drop. Returns
 /// false if the poll didn't have that many.
@@ -99,19 +99,10 @@ fn dropping_a_wait_may_drop_a_task_that_has_a_wait_of_its_own() {
 fn waking_a_task_may_drop_it() {
     without_deadlock(|| {
         let controller = Controller::new(8).unwrap();
-        let driver = controller.clone();
-        let task = Arc::new(Mutex::new(Some(Box::pin(async move { driver.wait().await }))));
-        let waker = waker_with({
-            let task = task.clone();
-            move |how| {
-                if how == Use::Wake {
-                    *task.lock().unwrap() = None;
-                }
-            }
-        });
-        assert_eq!(poll_with(task.lock().unwrap().as_mut().unwrap().as_mut(), &waker), Pending);
+        let wait = DoomedWait::new(&controller);
+        wait.sleep_with(&wait.dropper());
         controller.raise(3).unwrap();
-        assert!(task.lock().unwrap().is_none());
+        assert!(wait.is_dropped());
         assert_eq!(Task::new(controller.wait()).poll(), Ready(3));
     });
 }
@@ -140,13 +131,11 @@ fn a_waker_may_wait_for_a_thread_that_does_anything_with_the_controller() {
             let mut future = Box::pin(async move { driver.wait().await });
 
             let wait = Arc::new(Mutex::new(None));
-            let waker = waker_with({
+            let waker = on_wake({
                 let wait = wait.clone();
-                move |how| {
-                    if how == Use::Wake {
-                        let act = || act(&other, &mut wait.lock().unwrap());
-                        thread::scope(|scope| scope.spawn(act).join().unwrap());
-                    }
+                move || {
+                    let act = || act(&other, &mut wait.lock().unwrap());
+                    thread::scope(|scope| scope.spawn(act).join().unwrap());
                 }
             });
             assert_eq!(poll_with(future.as_mut(), &waker), Pending);
@@ -172,12 +161,10 @@ fn a_wait_that_gets_its_line_before_the_device_reaches_it_is_not_woken() {
     let mut first = pin!(controller.wait());
     let driver = controller.clone();
     let second = Arc::new(Mutex::new(Task::new(async move { driver.wait().await })));
-    let waker = waker_with({
+    let waker = on_wake({
         let second = second.clone();
-        move |how| {
-            if how == Use::Wake {
-                assert_eq!(second.lock().unwrap().poll(), Ready(3));
-            }
+        move || {
+            assert_eq!(second.lock().unwrap().poll(), Ready(3));
         }
     });
     assert_eq!(poll_with(first.as_mut(), &waker), Pending);
@@ -185,10 +172,6 @@ fn a_wait_that_gets_its_line_before_the_device_reaches_it_is_not_woken() {
     controller.raise(3).unwrap();
     assert_eq!(Task::new(controller.wait()).poll(), Pending);
     assert!(!second.lock().unwrap().is_woken());
-}
-
-fn broken_waker() -> Waker {
-    waker_with(|how| assert!(how != Use::Wake, "this waker is broken"))
 }
 
 #[test]
@@ -213,18 +196,14 @@ fn the_controller_still_works_after_a_waker_panics() {
 #[test]
 fn a_waker_that_panics_as_it_is_dropped_does_not_break_a_later_wait() {
     let controller = Controller::new(8).unwrap();
-    let driver = controller.clone();
-    let wait = Arc::new(Mutex::new(Some(Box::pin(async move { driver.wait().await }))));
-    let waker = waker_with({
-        let wait = wait.clone();
-        move |how| {
-            assert!(how != Use::Drop, "this waker is broken");
-            if how == Use::Wake {
-                *wait.lock().unwrap() = None;
-            }
-        }
+    let wait = DoomedWait::new(&controller);
+    let dropper = wait.dropper();
+    let waker = waker_with(move |how| match how {
+        Use::Clone => {}
+        Use::Wake => dropper.wake_by_ref(),
+        Use::Drop => panic!("this waker is broken"),
     });
-    assert_eq!(poll_with(wait.lock().unwrap().as_mut().unwrap().as_mut(), &waker), Pending);
+    wait.sleep_with(&waker);
     std::mem::forget(waker);
     controller.raise(3).unwrap();
     assert_eq!(Task::new(controller.wait()).poll(), Ready(3));
@@ -292,12 +271,10 @@ fn a_run_wakes_its_own_driver_if_a_call_is_held_up_in_an_earlier_waker() {
     without_deadlock(|| {
         let controller = &Controller::new(8).unwrap();
         let meeting = Arc::new(Barrier::new(2));
-        let waker = waker_with({
+        let waker = on_wake({
             let meeting = meeting.clone();
-            move |how| {
-                if how == Use::Wake {
-                    _ = [meeting.wait(), meeting.wait()];
-                }
+            move || {
+                _ = [meeting.wait(), meeting.wait()];
             }
         });
         let (mut earlier, mut own) = (pin!(controller.wait()), pin!(controller.wait()));
@@ -323,12 +300,10 @@ fn wakers_on_two_threads_may_each_start_a_run() {
     without_deadlock(|| {
         let controller = Controller::new(8).unwrap();
         let (runner, both_are_in) = (controller.clone(), Barrier::new(2));
-        let waker = waker_with(move |how| {
-            if how == Use::Wake {
-                both_are_in.wait();
-                let outcome = runner.run(1000, runner.pause_until(100));
-                assert_eq!(outcome, unfinished(0, ClockHeld));
-            }
+        let waker = on_wake(move || {
+            both_are_in.wait();
+            let outcome = runner.run(1000, runner.pause_until(100));
+            assert_eq!(outcome, unfinished(0, ClockHeld));
         });
         let mut waits = [(); 2].map(|()| Box::pin(controller.wait()));
         waits.iter_mut().for_each(|wait| assert_eq!(poll_with(wait.as_mut(), &waker), Pending));
@@ -352,10 +327,8 @@ fn a_run_ends_even_if_there_is_always_a_call_under_way() {
         let controller = &Controller::new(8).unwrap();
         let _hold = Task::asleep(controller.pause_until(50));
         controller.move_toward(50).unwrap();
-        let waker = &waker_with(|how| {
-            if how == Use::Wake {
-                await_calls(CALLS.fetch_add(1, SeqCst) + 2);
-            }
+        let waker = &on_wake(|| {
+            await_calls(CALLS.fetch_add(1, SeqCst) + 2);
         });
         let outcome = thread::scope(|scope| {
             for first in 0..2 {

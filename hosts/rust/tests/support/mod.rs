@@ -2,15 +2,15 @@
 #![allow(dead_code)]
 
 pub mod tasks;
+pub mod wakers;
 
 use std::future::{poll_fn, Future};
-use std::mem::ManuallyDrop;
 use std::panic::{catch_unwind, resume_unwind, AssertUnwindSafe};
 use std::pin::Pin;
 use std::sync::atomic::{AtomicBool, AtomicUsize, Ordering::SeqCst};
-use std::sync::mpsc::{channel, Receiver};
+use std::sync::mpsc::channel;
 use std::sync::Arc;
-use std::task::{Context, Poll, RawWaker, RawWakerVTable, Wake, Waker};
+use std::task::{Context, Poll, Wake, Waker};
 use std::thread::{self, sleep};
 use std::time::Duration;
 
@@ -150,55 +150,6 @@ impl<'a, T> Task<'a, T> {
         self.woken.0.store(0, SeqCst);
         self.future.as_mut().poll(&mut Context::from_waker(&Waker::from(self.woken.clone())))
     }
-}
-
-#[derive(Clone, Copy, Debug, PartialEq)]
-pub enum Use {
-    Clone,
-    Wake,
-    Drop,
-}
-
-/// Makes a waker that calls `hook` whenever it, or a clone of it, is used.
-pub fn waker_with<F: Fn(Use) + Send + Sync + 'static>(hook: F) -> Waker {
-    fn raw<F: Fn(Use)>(hook: Arc<F>) -> RawWaker {
-        let table = &const {
-            RawWakerVTable::new(
-                |data| raw(Arc::clone(&call::<F>(data, Use::Clone))),
-                |data| drop(ManuallyDrop::into_inner(call::<F>(data, Use::Wake))),
-                |data| _ = call::<F>(data, Use::Wake),
-                |data| drop(ManuallyDrop::into_inner(call::<F>(data, Use::Drop))),
-            )
-        };
-        RawWaker::new(Arc::into_raw(hook).cast(), table)
-    }
-
-    fn call<F: Fn(Use)>(data: *const (), how: Use) -> ManuallyDrop<Arc<F>> {
-        // SAFETY: `data` came from `raw`, and each waker gives up its count once.
-        let hook = ManuallyDrop::new(unsafe { Arc::from_raw(data.cast::<F>()) });
-        hook(how);
-        hook
-    }
-
-    // SAFETY: The table's functions keep RawWaker's contract, and the hook is Send and Sync.
-    unsafe { Waker::from_raw(raw(Arc::new(hook))) }
-}
-
-/// Makes a waker that holds up the thread that wakes it, and then acts. The receiver hears when a
-/// thread has come in.
-pub fn slow_waker(
-    delay: Duration,
-    act: impl Fn() + Send + Sync + 'static,
-) -> (Waker, Receiver<()>) {
-    let (enter, entered) = channel();
-    let waker = waker_with(move |how| {
-        if how == Use::Wake {
-            enter.send(()).unwrap();
-            sleep(delay);
-            act();
-        }
-    });
-    (waker, entered)
 }
 
 pub fn poll_with<F: Future + ?Sized>(future: Pin<&mut F>, waker: &Waker) -> Poll<F::Output> {
