@@ -31,6 +31,17 @@ struct Model {
 }
 
 impl Model {
+    fn new() -> Self {
+        Self {
+            last: [Event::Acknowledged; 64],
+            is_masked: [false; 64],
+            now: 0,
+            scheduled: Vec::new(),
+            delays: [None; 64],
+            jobs: [None; 64],
+        }
+    }
+
     fn lowest_ready(&self) -> Option<usize> {
         (0..64).find(|&line| self.last[line] == Event::Raised && !self.is_masked[line])
     }
@@ -86,7 +97,8 @@ impl Model {
         }
     }
 
-    /// Runs a driver of one wait or pause, beside others that nobody polls.
+    /// Does what `Controller::run` should with a driver of one wait or pause, beside others that
+    /// nobody polls.
     fn run(
         &mut self,
         limit: u64,
@@ -150,110 +162,163 @@ fn word_of(bits: [bool; 64]) -> u64 {
     (0..64).filter(|&line| bits[line]).map(|line| 1 << line).sum()
 }
 
-/// Which steps a run takes. Each of these includes those before it.
-#[derive(Clone, Copy, PartialEq)]
-enum Steps {
-    Lines = 12,
-    Clock = 28,
-    FollowUps = 34,
-    Runs = 40,
+#[derive(Clone, Copy)]
+enum Step {
+    Raise,
+    Mask,
+    Unmask,
+    SetMask,
+    Acknowledge,
+    DropSleeper,
+    PollSleeper,
+    Schedule,
+    Cancel,
+    Move,
+    SetDelay,
+    Run,
 }
 
-fn run(seed: u64, steps: Steps) {
-    let uses_clock = steps != Steps::Lines;
-    let mut random = Random(seed);
-    let controller = Controller::new(64).unwrap();
-    let mut model = Model {
-        last: [Event::Acknowledged; 64],
-        is_masked: [false; 64],
-        now: 0,
-        scheduled: Vec::new(),
-        delays: [None; 64],
-        jobs: [None; 64],
-    };
-    let mut sleepers: [Option<Sleeper>; 4] = Default::default();
-    for step in 0..500 {
-        let at = format!("seed {seed}, step {step}");
-        let line = LINES[random.below(LINES.len())];
-        let slot = &mut sleepers[random.below(4)];
-        match random.below(steps as usize) {
-            0 | 1 => {
+/// How much of the library a trial uses. Each of these includes those before it.
+#[derive(Clone, Copy, PartialEq, PartialOrd)]
+enum Scope {
+    Lines,
+    Clock,
+    FollowUps,
+    Runs,
+}
+
+/// The steps that each scope adds, with their weights. A step that's added again grows likelier.
+const STEPS: &[(Scope, Step, usize)] = &[
+    (Scope::Lines, Step::Raise, 2),
+    (Scope::Lines, Step::Mask, 1),
+    (Scope::Lines, Step::Unmask, 1),
+    (Scope::Lines, Step::SetMask, 1),
+    (Scope::Lines, Step::Acknowledge, 1),
+    (Scope::Lines, Step::DropSleeper, 1),
+    (Scope::Lines, Step::PollSleeper, 5),
+    (Scope::Clock, Step::Schedule, 2),
+    (Scope::Clock, Step::Cancel, 1),
+    (Scope::Clock, Step::Move, 6),
+    (Scope::Clock, Step::PollSleeper, 7),
+    (Scope::FollowUps, Step::SetDelay, 2),
+    (Scope::FollowUps, Step::Acknowledge, 4),
+    (Scope::Runs, Step::Run, 6),
+];
+
+/// Takes a controller and the model through the same steps.
+struct Trial<'a> {
+    controller: &'a Controller,
+    model: Model,
+    sleepers: [Option<Sleeper<'a>>; 4],
+    scope: Scope,
+    random: Random,
+    /// The seed and the step's number, for a failure's message.
+    at: String,
+}
+
+impl Trial<'_> {
+    fn take_one_of(&mut self, steps: &[Step]) {
+        let line = LINES[self.random.below(LINES.len())];
+        let slot = self.random.below(self.sleepers.len());
+        let Self { controller, model, random, at, .. } = self;
+        match steps[random.below(steps.len())] {
+            Step::Raise => {
                 controller.raise(line).unwrap();
                 model.last[usize::from(line)] = Event::Raised;
             }
-            2 => {
+            Step::Mask => {
                 controller.mask(line).unwrap();
                 model.is_masked[usize::from(line)] = true;
             }
-            3 => {
+            Step::Unmask => {
                 controller.unmask(line).unwrap();
                 model.is_masked[usize::from(line)] = false;
             }
-            4 => {
+            Step::SetMask => {
                 model.is_masked = [(); 64].map(|()| random.below(2) == 0);
                 controller.set_mask(word_of(model.is_masked));
             }
-            5 | 30..=33 => {
+            Step::Acknowledge => {
                 assert_eq!(controller.acknowledge(line), Ok(model.acknowledge(line.into())), "{at}")
             }
-            6 => *slot = None,
-            12 | 13 => {
-                let time = model.now + random.below(10) as u64;
-                let period = (random.below(2) == 0).then(|| 1 + random.below(20) as u64);
-                match period {
-                    Some(period) => controller.schedule_repeating(line, time, period).unwrap(),
-                    None => controller.schedule(line, time).unwrap(),
-                }
-                model.scheduled.push((line, time, period));
-                if time == model.now {
-                    model.last[usize::from(line)] = Event::Raised;
-                }
-            }
-            14 => {
-                controller.cancel(line).unwrap();
-                model.scheduled.retain(|raise| raise.0 != line);
-                model.jobs[usize::from(line)] = None;
-            }
-            15..=20 => {
-                let target = model.now + random.below(20) as u64;
-                while model.now < target
-                    && !sleepers.iter().flatten().any(|s| model.could_end(s.kind))
-                {
-                    model.tick();
-                }
-                assert_eq!(controller.move_toward(target), Ok(model.now), "{at}");
-            }
-            28 | 29 => {
-                let delay = (random.below(4) != 0).then(|| 1 + random.below(30) as u64);
-                match delay {
-                    Some(delay) => controller.set_follow_up_delay(line, delay).unwrap(),
-                    None => controller.remove_follow_up_delay(line).unwrap(),
-                }
-                model.delays[usize::from(line)] = delay;
-            }
-            34.. => {
-                let kind = random_kind(&mut random, model.now);
-                let limit = model.now + random.below(20) as u64;
-                let expected = model.run(limit, kind, &mut sleepers);
-                assert_eq!(controller.run(limit, sleep(&controller, kind)), expected, "{at}");
-            }
-            _ => {
-                let has_slept = slot.is_some();
-                let (mut task, kind) = slot.take().map(|s| (s.task, s.kind)).unwrap_or_else(|| {
-                    let kind =
-                        if uses_clock { random_kind(&mut random, model.now) } else { Kind::Wait };
-                    (Task::new(sleep(&controller, kind)), kind)
-                });
-                if random.below(4) == 0 {
-                    task.woken = Arc::default(); // The wait moves to another task.
-                }
-                let answer = task.poll();
-                assert_eq!(answer, model.poll(kind, has_slept), "{at}");
-                assert!(!task.is_woken(), "a wait woke its own task: {at}");
-                *slot = answer.is_pending().then_some(Sleeper { task, kind, has_had_cause: false });
-            }
+            Step::DropSleeper => self.sleepers[slot] = None,
+            Step::PollSleeper => self.poll_sleeper(slot),
+            Step::Schedule => self.schedule(line),
+            Step::Cancel => self.cancel(line),
+            Step::Move => self.move_the_clock(),
+            Step::SetDelay => self.set_delay(line),
+            Step::Run => self.run_a_driver(),
         }
+    }
 
+    /// Polls the wait or pause in this slot, or a new one if it's empty.
+    fn poll_sleeper(&mut self, slot: usize) {
+        let Self { controller, model, sleepers, scope, random, at } = self;
+        let slot = &mut sleepers[slot];
+        let has_slept = slot.is_some();
+        let (mut task, kind) = slot.take().map(|s| (s.task, s.kind)).unwrap_or_else(|| {
+            let kind =
+                if *scope >= Scope::Clock { random_kind(random, model.now) } else { Kind::Wait };
+            (Task::new(sleep(controller, kind)), kind)
+        });
+        if random.below(4) == 0 {
+            task.woken = Arc::default(); // The wait moves to another task.
+        }
+        let answer = task.poll();
+        assert_eq!(answer, model.poll(kind, has_slept), "{at}");
+        assert!(!task.is_woken(), "a wait woke its own task: {at}");
+        *slot = answer.is_pending().then_some(Sleeper { task, kind, has_had_cause: false });
+    }
+
+    fn schedule(&mut self, line: u8) {
+        let Self { controller, model, random, .. } = self;
+        let time = model.now + random.below(10) as u64;
+        let period = (random.below(2) == 0).then(|| 1 + random.below(20) as u64);
+        match period {
+            Some(period) => controller.schedule_repeating(line, time, period).unwrap(),
+            None => controller.schedule(line, time).unwrap(),
+        }
+        model.scheduled.push((line, time, period));
+        if time == model.now {
+            model.last[usize::from(line)] = Event::Raised;
+        }
+    }
+
+    fn cancel(&mut self, line: u8) {
+        self.controller.cancel(line).unwrap();
+        self.model.scheduled.retain(|raise| raise.0 != line);
+        self.model.jobs[usize::from(line)] = None;
+    }
+
+    fn move_the_clock(&mut self) {
+        let Self { controller, model, sleepers, random, at, .. } = self;
+        let target = model.now + random.below(20) as u64;
+        while model.now < target && !sleepers.iter().flatten().any(|s| model.could_end(s.kind)) {
+            model.tick();
+        }
+        assert_eq!(controller.move_toward(target), Ok(model.now), "{at}");
+    }
+
+    fn set_delay(&mut self, line: u8) {
+        let Self { controller, model, random, .. } = self;
+        let delay = (random.below(4) != 0).then(|| 1 + random.below(30) as u64);
+        match delay {
+            Some(delay) => controller.set_follow_up_delay(line, delay).unwrap(),
+            None => controller.remove_follow_up_delay(line).unwrap(),
+        }
+        model.delays[usize::from(line)] = delay;
+    }
+
+    fn run_a_driver(&mut self) {
+        let Self { controller, model, sleepers, random, at, .. } = self;
+        let kind = random_kind(random, model.now);
+        let limit = model.now + random.below(20) as u64;
+        let expected = model.run(limit, kind, sleepers);
+        assert_eq!(controller.run(limit, sleep(controller, kind)), expected, "{at}");
+    }
+
+    fn expect_agreement(&mut self) {
+        let Self { controller, model, sleepers, at, .. } = self;
         for Sleeper { task, kind, has_had_cause } in sleepers.iter_mut().flatten() {
             let could_end = model.could_end(*kind);
             *has_had_cause |= could_end;
@@ -268,22 +333,41 @@ fn run(seed: u64, steps: Steps) {
     }
 }
 
+fn compare_with_the_model(seed: u64, scope: Scope) {
+    let in_scope = STEPS.iter().filter(|(first_scope, ..)| *first_scope <= scope);
+    let steps: Vec<_> = in_scope.flat_map(|&(_, step, weight)| vec![step; weight]).collect();
+    let controller = Controller::new(64).unwrap();
+    let mut trial = Trial {
+        controller: &controller,
+        model: Model::new(),
+        sleepers: Default::default(),
+        scope,
+        random: Random(seed),
+        at: String::new(),
+    };
+    for number in 0..500 {
+        trial.at = format!("seed {seed}, step {number}");
+        trial.take_one_of(&steps);
+        trial.expect_agreement();
+    }
+}
+
 #[test]
 fn waiters_are_woken_and_given_lines_as_the_model_says() {
-    (1..=200).for_each(|seed| run(seed, Steps::Lines));
+    (1..=200).for_each(|seed| compare_with_the_model(seed, Scope::Lines));
 }
 
 #[test]
 fn the_clock_stops_and_wakes_tasks_as_the_model_says() {
-    (1..=500).for_each(|seed| run(seed, Steps::Clock));
+    (1..=500).for_each(|seed| compare_with_the_model(seed, Scope::Clock));
 }
 
 #[test]
 fn follow_ups_start_and_come_as_the_model_says() {
-    (1..=500).for_each(|seed| run(seed, Steps::FollowUps));
+    (1..=500).for_each(|seed| compare_with_the_model(seed, Scope::FollowUps));
 }
 
 #[test]
 fn runs_end_when_and_why_the_model_says() {
-    (1..=300).for_each(|seed| run(seed, Steps::Runs));
+    (1..=300).for_each(|seed| compare_with_the_model(seed, Scope::Runs));
 }
