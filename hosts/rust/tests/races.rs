@@ -1,22 +1,23 @@
-//! Runs of good drivers, while other threads use the controller.
+//! Runs, while other threads use the controller. What such a run costs is measured elsewhere: its
+//! processor time in sleeping.rs, and a raise's heap calls in heap.rs.
 
 mod support;
 
 use std::cell::RefCell;
 use std::future::{poll_fn, Future};
 use std::pin::pin;
-use std::sync::atomic::{AtomicBool, Ordering::SeqCst};
-use std::sync::{Arc, Barrier};
+use std::sync::atomic::{AtomicBool, AtomicUsize, Ordering::SeqCst};
+use std::sync::{mpsc::channel, Arc, Barrier};
 use std::task::Poll::{Pending, Ready};
 use std::thread;
 use std::time::{Duration, Instant};
 
-use interrupts::Reason::ClockHeld;
+use interrupts::Reason::{ClockHeld, LimitReached};
 use interrupts::{Controller, RunError, Wake};
 use support::tasks::{all, all_with_lag, Job, Style};
-use support::wakers::slow_waker;
-use support::{eventually, poll_with, unfinished, while_repeating, without_deadlock};
-use support::{Random, MILLISECOND, SECOND};
+use support::wakers::{on_wake, slow_waker};
+use support::{eventually, poll_with, two_movers, unfinished, while_repeating, without_deadlock};
+use support::{Random, Task, MILLISECOND, PATIENCE, SECOND};
 
 type Call = fn(&Controller);
 
@@ -65,6 +66,20 @@ fn a_run_finishes_while_another_thread_raises_a_line() {
             assert_eq!(controller.now(), 10 * MILLISECOND);
         });
     }
+}
+
+/// Now and then, a mover has brought the clock to the pause's time, but not yet woken the driver.
+#[test]
+fn a_run_finishes_while_other_threads_move_the_clock_too() {
+    let controller = &Controller::new(8).unwrap();
+    while_repeating(two_movers(controller), || {
+        let driver = async {
+            for _ in 0..200_000 {
+                controller.pause_until(controller.now() + 500).await;
+            }
+        };
+        assert_eq!(controller.run(u64::MAX, driver), Ok(()));
+    });
 }
 
 #[test]
@@ -237,6 +252,101 @@ fn a_run_stops_waiting_for_a_waker_that_panics() {
             assert_eq!(outcome, unfinished(0, ClockHeld));
             assert_eq!(device.join().unwrap_err().downcast_ref(), Some(&"it's broken"));
         });
+    });
+}
+
+#[test]
+fn a_run_wakes_its_own_driver_if_a_call_is_held_up_in_an_earlier_waker() {
+    without_deadlock(|| {
+        let controller = &Controller::new(8).unwrap();
+        let meeting = Arc::new(Barrier::new(2));
+        let waker = on_wake({
+            let meeting = meeting.clone();
+            move || _ = [meeting.wait(), meeting.wait()]
+        });
+        let (mut earlier, mut own) = (pin!(controller.wait()), pin!(controller.wait()));
+        assert_eq!(poll_with(earlier.as_mut(), &waker), Pending);
+        thread::scope(|scope| {
+            let driver = poll_fn(|context| {
+                let answer = own.as_mut().poll(context);
+                if answer.is_pending() {
+                    scope.spawn(|| controller.raise(3).unwrap());
+                    meeting.wait();
+                }
+                answer
+            });
+            assert_eq!(controller.run(1000, driver), Ok(3));
+            meeting.wait();
+        });
+    });
+}
+
+/// Each run finds the clock held by the waits that are being woken, one of them by its own thread.
+#[test]
+fn wakers_on_two_threads_may_each_start_a_run() {
+    without_deadlock(|| {
+        let controller = Controller::new(8).unwrap();
+        let (runner, both_are_in) = (controller.clone(), Barrier::new(2));
+        let waker = on_wake(move || {
+            both_are_in.wait();
+            let outcome = runner.run(1000, runner.pause_until(100));
+            assert_eq!(outcome, unfinished(0, ClockHeld));
+        });
+        let mut waits = [(); 2].map(|()| Box::pin(controller.wait()));
+        waits.iter_mut().for_each(|wait| assert_eq!(poll_with(wait.as_mut(), &waker), Pending));
+        thread::scope(|scope| {
+            scope.spawn(|| controller.raise(3).unwrap());
+            controller.raise(3).unwrap();
+        });
+    });
+}
+
+/// Two threads take turns to raise a line, and each stays in a waker until the other is in one.
+#[test]
+fn a_run_ends_even_if_there_is_always_a_call_under_way() {
+    static CALLS: AtomicUsize = AtomicUsize::new(0);
+    static HAS_ENDED: AtomicBool = AtomicBool::new(false);
+    fn await_calls(count: usize) -> bool {
+        assert!(eventually(|| CALLS.load(SeqCst) >= count || HAS_ENDED.load(SeqCst)));
+        !HAS_ENDED.load(SeqCst)
+    }
+    without_deadlock(|| {
+        let controller = &Controller::new(8).unwrap();
+        let _hold = Task::asleep(controller.pause_until(50));
+        controller.move_toward(50).unwrap();
+        let waker = &on_wake(|| _ = await_calls(CALLS.fetch_add(1, SeqCst) + 2));
+        let outcome = thread::scope(|scope| {
+            for first in 0..2 {
+                scope.spawn(move || {
+                    for _ in (first..).step_by(2).take_while(|&turn| await_calls(turn)) {
+                        controller.acknowledge(3).unwrap();
+                        let mut wait = pin!(controller.wait());
+                        assert_eq!(poll_with(wait.as_mut(), waker), Pending);
+                        controller.raise(3).unwrap();
+                    }
+                });
+            }
+            await_calls(2);
+            let outcome = controller.run(1000, controller.pause_until(100));
+            HAS_ENDED.store(true, SeqCst);
+            outcome
+        });
+        assert_eq!(outcome, unfinished(50, ClockHeld));
+    });
+}
+
+#[test]
+fn a_run_reaches_its_limit_without_waiting_for_a_raise_that_is_yet_to_be_made() {
+    let controller = &Controller::new(8).unwrap();
+    let (end, ended) = channel();
+    thread::scope(|scope| {
+        scope.spawn(move || {
+            _ = ended.recv_timeout(PATIENCE);
+            controller.raise(3).unwrap();
+        });
+        let outcome = controller.run(1000, controller.wait());
+        _ = end.send(());
+        assert_eq!(outcome, unfinished(1000, LimitReached));
     });
 }
 

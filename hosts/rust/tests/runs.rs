@@ -1,12 +1,10 @@
-//! Drivers that are run on simulated time.
+//! Drivers that are run on simulated time, with no other threads. races.rs has those.
 
 mod support;
 
 use std::future::{pending, poll_fn};
 use std::rc::Rc;
-use std::sync::mpsc::channel;
 use std::task::Poll::{Pending, Ready};
-use std::thread;
 use std::time::{Duration, Instant};
 
 use interrupts::Reason::{ClockHeld, LimitReached, PolledWithoutSleeping};
@@ -233,21 +231,6 @@ fn a_wait_that_is_kept_across_a_pause_holds_the_clock_and_the_run_says_so() {
     assert_eq!(run(1000, true), unfinished(50, ClockHeld));
     assert_eq!(run(50, true), unfinished(50, LimitReached));
     assert_eq!(run(1000, false), Ok((100, 1 << 3)));
-}
-
-#[test]
-fn a_run_reaches_its_limit_without_waiting_for_a_raise_that_is_yet_to_be_made() {
-    let controller = &Controller::new(8).unwrap();
-    let (end, ended) = channel();
-    thread::scope(|scope| {
-        scope.spawn(move || {
-            _ = ended.recv_timeout(Duration::from_secs(30));
-            controller.raise(3).unwrap();
-        });
-        let outcome = controller.run(1000, controller.wait());
-        _ = end.send(());
-        assert_eq!(outcome, unfinished(1000, LimitReached));
-    });
 }
 
 #[test]

@@ -1,4 +1,4 @@
-//! Devices and drivers on threads of their own.
+//! Devices and drivers on threads of their own. Runs beside other threads are in races.rs.
 
 mod support;
 
@@ -131,20 +131,6 @@ fn threads_that_move_the_clock_neither_cause_a_timeout_nor_break_a_tie() {
                 assert_eq!(block_on(wait), Wake::Line(3));
             }
         }
-    });
-}
-
-/// Now and then, a mover has brought the clock to the pause's time, but not yet woken the driver.
-#[test]
-fn a_run_finishes_while_other_threads_move_the_clock_too() {
-    let controller = &Controller::new(8).unwrap();
-    while_repeating(two_movers(controller), || {
-        let driver = async {
-            for _ in 0..200_000 {
-                controller.pause_until(controller.now() + 500).await;
-            }
-        };
-        assert_eq!(controller.run(u64::MAX, driver), Ok(()));
     });
 }
 

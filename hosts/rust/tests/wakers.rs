@@ -2,18 +2,16 @@
 
 mod support;
 
-use std::future::{poll_fn, Future};
 use std::panic::catch_unwind;
 use std::pin::pin;
 use std::sync::atomic::{AtomicBool, AtomicUsize, Ordering::SeqCst};
-use std::sync::{Arc, Barrier, Mutex};
+use std::sync::{Arc, Mutex};
 use std::task::Poll::{Pending, Ready};
 use std::thread;
 
-use interrupts::Reason::ClockHeld;
 use interrupts::{block_on, Acknowledgment, Controller, Wake};
 use support::wakers::{broken_waker, on_wake, waker_with, DoomedWait, Use};
-use support::{eventually, poll_with, unfinished, without_deadlock, Task};
+use support::{poll_with, without_deadlock, Task};
 
 /// Polls a wait with a new waker, and raises a line at that waker's `nth` clone or drop. Returns
 /// false if the poll didn't have that many.
@@ -163,9 +161,7 @@ fn a_wait_that_gets_its_line_before_the_device_reaches_it_is_not_woken() {
     let second = Arc::new(Mutex::new(Task::new(async move { driver.wait().await })));
     let waker = on_wake({
         let second = second.clone();
-        move || {
-            assert_eq!(second.lock().unwrap().poll(), Ready(3));
-        }
+        move || assert_eq!(second.lock().unwrap().poll(), Ready(3))
     });
     assert_eq!(poll_with(first.as_mut(), &waker), Pending);
     assert_eq!(second.lock().unwrap().poll(), Pending);
@@ -264,88 +260,4 @@ fn a_waker_that_panics_as_it_is_dropped_does_not_cost_a_simulated_wait_its_line(
     let answer = poll_with(pin!(controller.wait_until_simulated(100)), &waker);
     std::mem::forget(waker);
     assert_eq!(answer, Ready(Wake::Line(3)));
-}
-
-#[test]
-fn a_run_wakes_its_own_driver_if_a_call_is_held_up_in_an_earlier_waker() {
-    without_deadlock(|| {
-        let controller = &Controller::new(8).unwrap();
-        let meeting = Arc::new(Barrier::new(2));
-        let waker = on_wake({
-            let meeting = meeting.clone();
-            move || {
-                _ = [meeting.wait(), meeting.wait()];
-            }
-        });
-        let (mut earlier, mut own) = (pin!(controller.wait()), pin!(controller.wait()));
-        assert_eq!(poll_with(earlier.as_mut(), &waker), Pending);
-        thread::scope(|scope| {
-            let driver = poll_fn(|context| {
-                let answer = own.as_mut().poll(context);
-                if answer.is_pending() {
-                    scope.spawn(|| controller.raise(3).unwrap());
-                    meeting.wait();
-                }
-                answer
-            });
-            assert_eq!(controller.run(1000, driver), Ok(3));
-            meeting.wait();
-        });
-    });
-}
-
-/// Each run finds the clock held by the waits that are being woken, one of them by its own thread.
-#[test]
-fn wakers_on_two_threads_may_each_start_a_run() {
-    without_deadlock(|| {
-        let controller = Controller::new(8).unwrap();
-        let (runner, both_are_in) = (controller.clone(), Barrier::new(2));
-        let waker = on_wake(move || {
-            both_are_in.wait();
-            let outcome = runner.run(1000, runner.pause_until(100));
-            assert_eq!(outcome, unfinished(0, ClockHeld));
-        });
-        let mut waits = [(); 2].map(|()| Box::pin(controller.wait()));
-        waits.iter_mut().for_each(|wait| assert_eq!(poll_with(wait.as_mut(), &waker), Pending));
-        thread::scope(|scope| {
-            scope.spawn(|| controller.raise(3).unwrap());
-            controller.raise(3).unwrap();
-        });
-    });
-}
-
-/// Two threads take turns to raise a line, and each stays in a waker until the other is in one.
-#[test]
-fn a_run_ends_even_if_there_is_always_a_call_under_way() {
-    static CALLS: AtomicUsize = AtomicUsize::new(0);
-    static HAS_ENDED: AtomicBool = AtomicBool::new(false);
-    fn await_calls(count: usize) -> bool {
-        assert!(eventually(|| CALLS.load(SeqCst) >= count || HAS_ENDED.load(SeqCst)));
-        !HAS_ENDED.load(SeqCst)
-    }
-    without_deadlock(|| {
-        let controller = &Controller::new(8).unwrap();
-        let _hold = Task::asleep(controller.pause_until(50));
-        controller.move_toward(50).unwrap();
-        let waker = &on_wake(|| {
-            await_calls(CALLS.fetch_add(1, SeqCst) + 2);
-        });
-        let outcome = thread::scope(|scope| {
-            for first in 0..2 {
-                scope.spawn(move || {
-                    for _ in (first..).step_by(2).take_while(|&turn| await_calls(turn)) {
-                        controller.acknowledge(3).unwrap();
-                        let mut wait = pin!(controller.wait());
-                        assert_eq!(poll_with(wait.as_mut(), waker), Pending);
-                        controller.raise(3).unwrap();
-                    }
-                });
-            }
-            await_calls(2);
-            let outcome = controller.run(1000, controller.pause_until(100));
-            HAS_ENDED.store(true, SeqCst);
-            outcome
-        });
-        assert_eq!(outcome, unfinished(50, ClockHeld));
-    });
 }
