@@ -9,7 +9,6 @@ use interrupts::{Acknowledgment, Controller, NoSuchLine, ScheduleError};
 use interrupts::{TimeHasPassed, Wake, ZeroPeriod};
 use support::{Task, HOUR, MICROSECOND, MILLISECOND, SECOND};
 
-/// The ticket's case 7, in two parts.
 #[test]
 fn a_refusal_says_why_and_changes_nothing() {
     let controller = Controller::new(8).unwrap();
@@ -111,7 +110,6 @@ fn a_line_that_is_ready_holds_the_clock_for_a_wait_with_a_real_deadline_or_none(
     }
 }
 
-/// The ticket's case 5.
 #[test]
 fn a_woken_wait_holds_the_clock_until_it_runs_or_is_dropped() {
     for is_dropped in [false, true] {

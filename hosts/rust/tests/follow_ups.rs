@@ -1,4 +1,4 @@
-//! Devices that answer an acknowledgment. The cases are numbered as in the ticket that added them.
+//! Devices that answer an acknowledgment.
 
 mod support;
 
@@ -32,7 +32,6 @@ async fn next_line(controller: &Controller) -> (u8, u64) {
     (controller.wait().await, controller.now())
 }
 
-/// Case 1.
 #[test]
 fn a_device_goes_at_its_drivers_pace() {
     for (acknowledges_first, times) in [(false, [0, 97_000, 194_000]), (true, [0, 87_000, 174_000])]
@@ -55,7 +54,6 @@ fn a_device_goes_at_its_drivers_pace() {
     }
 }
 
-/// Case 2.
 #[test]
 fn only_a_pending_line_is_followed_up_even_if_it_is_masked_and_discarded() {
     let controller = with_delay(100);
@@ -67,7 +65,6 @@ fn only_a_pending_line_is_followed_up_even_if_it_is_masked_and_discarded() {
     assert_eq!(pending_at(&controller, 1100), 1 << 3);
 }
 
-/// Case 3.
 #[test]
 fn a_device_does_one_job_at_a_time() {
     let controller = with_delay(100);
@@ -86,7 +83,6 @@ fn a_device_does_one_job_at_a_time() {
     assert_eq!((seen, controller.now()), (vec![(3, 100)], SECOND));
 }
 
-/// Case 4.
 #[test]
 fn other_scheduled_raises_go_on_beside_a_follow_up() {
     let controller = with_delay(100);
@@ -101,7 +97,6 @@ fn other_scheduled_raises_go_on_beside_a_follow_up() {
     assert_eq!(controller.run(SECOND, driver), Ok(()));
 }
 
-/// Case 5.
 #[test]
 fn changing_or_removing_a_delay_leaves_a_follow_up_as_it_is() {
     let controller = with_delay(100);
@@ -119,7 +114,6 @@ fn changing_or_removing_a_delay_leaves_a_follow_up_as_it_is() {
     assert_eq!(seen, [(3, 100), (3, 600)]);
 }
 
-/// Case 6.
 #[test]
 fn canceling_removes_a_follow_up_and_keeps_the_delay() {
     let controller = with_delay(100);
@@ -131,7 +125,6 @@ fn canceling_removes_a_follow_up_and_keeps_the_delay() {
     assert_eq!(pending_at(&controller, 150), 1 << 3);
 }
 
-/// Case 7.
 #[test]
 fn a_follow_up_on_a_sleeping_waits_deadline_is_left_for_the_next_wait() {
     let controller = with_delay(100);
@@ -145,9 +138,8 @@ fn a_follow_up_on_a_sleeping_waits_deadline_is_left_for_the_next_wait() {
     assert_eq!(controller.run(SECOND, driver), Ok(()));
 }
 
-/// Case 8.
 #[test]
-fn a_refusal_changes_nothing_and_a_follow_up_may_fall_on_the_clocks_last_nanosecond() {
+fn a_refusal_says_why_and_leaves_the_delay_as_it_was() {
     let controller = with_delay(100);
     let no_such_line = NoSuchLine { line: 8, line_count: 8 };
     assert_eq!(controller.remove_follow_up_delay(8), Err(no_such_line));
@@ -159,6 +151,14 @@ fn a_refusal_changes_nothing_and_a_follow_up_may_fall_on_the_clocks_last_nanosec
     assert_eq!(refusal, DelayError::ZeroDelay(ZeroDelay {}));
     assert_eq!(refusal.to_string(), "a follow-up delay has to be at least 1 ns");
 
+    raise_and_acknowledge(&controller, 3);
+    assert_eq!(pending_at(&controller, 99), 0);
+    assert_eq!(pending_at(&controller, 100), 1 << 3);
+}
+
+#[test]
+fn a_follow_up_may_fall_on_the_clocks_last_nanosecond() {
+    let controller = with_delay(100);
     assert_eq!(pending_at(&controller, u64::MAX - 100), 0);
     raise_and_acknowledge(&controller, 3);
     assert_eq!(pending_at(&controller, u64::MAX - 1), 0);

@@ -1,3 +1,5 @@
+//! Making a controller, and changing its lines with no wait under way.
+
 use interrupts::{Acknowledgment, Controller, NoSuchLine};
 
 #[test]

@@ -14,7 +14,7 @@ use std::time::{Duration, Instant};
 
 use interrupts::Reason::{ClockHeld, LimitReached};
 use interrupts::{Controller, RunError, Wake};
-use support::tasks::{all, all_with_lag, Job, Style};
+use support::groups::{all, all_with_lag, Job, Style};
 use support::wakers::{on_wake, slow_waker};
 use support::{eventually, poll_with, two_movers, unfinished, while_repeating, without_deadlock};
 use support::{Random, Task, MILLISECOND, PATIENCE, SECOND};

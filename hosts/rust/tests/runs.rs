@@ -11,7 +11,6 @@ use interrupts::Reason::{ClockHeld, LimitReached, PolledWithoutSleeping};
 use interrupts::{Acknowledgment, Controller, RunError, TimeHasPassed, Wake};
 use support::{poll_once, unfinished, Task, HOUR, MICROSECOND, MILLISECOND, SECOND};
 
-/// The ticket's case 1.
 #[test]
 fn a_line_beats_a_deadline_by_a_nanosecond_and_loses_a_tie() {
     for time in [200 * MICROSECOND, 999_999] {
@@ -38,7 +37,6 @@ async fn service_three(controller: &Controller, seen: &mut Vec<(u8, u64)>) {
     }
 }
 
-/// The ticket's case 2.
 #[test]
 fn raises_that_are_due_together_all_happen_before_a_wait_sees_them() {
     let controller = Controller::new(8).unwrap();
@@ -50,7 +48,6 @@ fn raises_that_are_due_together_all_happen_before_a_wait_sees_them() {
     assert_eq!(seen, [(2, 100_000), (5, 100_000), (0, 100_001)]);
 }
 
-/// The ticket's case 3.
 #[test]
 fn a_slow_driver_discards_raises_unless_it_acknowledges_first() {
     for (acknowledges_first, micros, outcome) in [
@@ -75,7 +72,6 @@ fn a_slow_driver_discards_raises_unless_it_acknowledges_first() {
     }
 }
 
-/// The ticket's case 4.
 #[test]
 fn a_year_of_masked_repeats_takes_no_time() {
     const YEAR: u64 = 365 * 24 * HOUR;
@@ -93,7 +89,6 @@ fn a_year_of_masked_repeats_takes_no_time() {
     assert!(started.elapsed() < Duration::from_secs(1));
 }
 
-/// The ticket's case 6.
 #[test]
 fn a_driver_that_outlasts_its_schedule_is_unfinished_at_the_limit() {
     let controller = Controller::new(8).unwrap();
@@ -113,7 +108,6 @@ fn a_driver_that_outlasts_its_schedule_is_unfinished_at_the_limit() {
     assert_eq!(controller.move_toward(HOUR), Ok(HOUR));
 }
 
-/// The rest of the ticket's case 7.
 #[test]
 fn a_limit_may_be_now_but_no_earlier() {
     let controller = Controller::new(8).unwrap();

@@ -81,7 +81,6 @@ fn a_thread_sleeps_until_its_time_on_the_simulated_clock() {
     assert_eq!(sleep_on(driver, mover), Wake::Timeout);
 }
 
-/// The ticket's case 8.
 #[test]
 fn moving_the_clock_neither_wakes_a_thread_nor_passes_its_real_deadline() {
     let controller = Controller::new(8).unwrap();

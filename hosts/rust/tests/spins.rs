@@ -12,7 +12,7 @@ use std::time::{Duration, Instant};
 
 use interrupts::Reason::PolledWithoutSleeping;
 use interrupts::{block_on, Controller, Wake};
-use support::tasks::{all, Style};
+use support::groups::{all, Style};
 use support::{poll_once, poll_with, unfinished, Random, Task};
 
 const ALLOWED: u64 = 1_000_000;

@@ -1,3 +1,5 @@
+//! Waits with no deadline, or one on the real clock.
+
 mod support;
 
 use std::sync::Arc;

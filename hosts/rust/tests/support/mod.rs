@@ -1,7 +1,7 @@
 // Each test program uses only some of this.
 #![allow(dead_code)]
 
-pub mod tasks;
+pub mod groups;
 pub mod wakers;
 
 use std::future::{poll_fn, Future};

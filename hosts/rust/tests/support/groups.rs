@@ -1,4 +1,4 @@
-//! The ways that a driver may run several tasks.
+//! The ways that one driver may run a group of jobs.
 
 use std::collections::VecDeque;
 use std::future::{poll_fn, Future};
@@ -13,21 +13,21 @@ pub type Job<'a> = Pin<Box<dyn Future<Output = ()> + 'a>>;
 
 #[derive(Clone, Copy, Debug, PartialEq)]
 pub enum Style {
-    /// Polls every task each time, with the driver's own waker.
+    /// Polls every job each time, with the driver's own waker.
     Join,
-    /// Gives each task a waker, and polls those that have been woken.
+    /// Gives each job a waker, and polls those that have been woken.
     Flags,
-    /// The same, from a queue. As in `FuturesUnordered`, waking a task that's been woken does
+    /// The same, from a queue. As in `FuturesUnordered`, waking a job that's been woken does
     /// nothing, even if the first wakeup has yet to reach the driver.
     Queue,
 }
 
-/// Runs tasks until they've all ended.
+/// Runs jobs until they've all ended.
 pub fn all(style: Style, jobs: Vec<Job>) -> Job {
     all_with_lag(style, jobs, || ())
 }
 
-/// The same, but calls `lag` wherever a thread could be held up as it polls or wakes a task.
+/// The same, but calls `lag` wherever a thread could be held up as it polls or wakes a job.
 pub fn all_with_lag(style: Style, jobs: Vec<Job>, lag: fn()) -> Job {
     let queue = Mutex::new((0..jobs.len()).collect());
     let group = Arc::new(Group { style, lag, queue, parent: Mutex::new(Waker::noop().clone()) });
