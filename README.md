@@ -173,7 +173,7 @@ above, since in any other the generated Rust allocates.
 |-|-|
 | interrupts.stet | The controller, its simulated clock and its follow-ups |
 | schedule.stet | One line's scheduled raises, apart from its follow-up |
-| proved.stet | Rules that hold across several calls |
+| sequences.stet | Claims about sequences of calls |
 | waiting.stet | The wait with a real deadline, or none |
 | hosts/rust/src/ | The crate that you call, which adds a lock, wakes tasks and runs drivers |
 | hosts/rust/examples/uart.rs | A serial driver and its simulated device |

@@ -1,11 +1,16 @@
-// What holds across several calls of the controller.
+// Claims about sequences of calls. Nothing uses these functions. Each makes the real calls, just so
+// that its claims can be proved.
 
 import ./interrupts { Controller, WaitStep }
 
 // **No timeout from a slow machine.** A wait is asleep, and a device is due to answer before its
 // deadline. However often and however far the clock is moved before the wait gets to run, it
 // doesn't time out.
-pub fn run_late(edit controller: Controller, deadline: u64, targets: [u64]) -> WaitStep {
+pub fn step_wait_after_moves(
+  edit controller: Controller,
+  deadline: u64,
+  targets: [u64],
+) -> WaitStep {
   proved require controller.now() < deadline and controller.has_ready_line_by(deadline - 1)
   claim result is not :timeout
 
