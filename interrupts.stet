@@ -192,7 +192,8 @@ export fn Controller.raise(edit self, line: u8) fails NoSuchLine {
     @is_undelivered(each) == ((old self).is_undelivered(each) or succeeds and each == line)
   }
 
-  bit = @bit_of(line)
+  @check_line(line)
+  bit = bit_of(line)
   @pending |= bit
   @undelivered |= bit
 }
@@ -216,7 +217,8 @@ export fn Controller.mask(edit self, line: u8) fails NoSuchLine {
     @is_masked(each) == ((old self).is_masked(each) or succeeds and each == line)
   }
 
-  @mask |= @bit_of(line)
+  @check_line(line)
+  @mask |= bit_of(line)
 }
 
 // Unmasks one line.
@@ -229,7 +231,8 @@ export fn Controller.unmask(edit self, line: u8) fails NoSuchLine {
     @is_masked(each) == ((old self).is_masked(each) and not (succeeds and each == line))
   }
 
-  @mask &= ~@bit_of(line)
+  @check_line(line)
+  @mask &= ~bit_of(line)
 }
 
 // Returns true if some line is ready: pending, unmasked, and not delivered since it was raised.
@@ -262,9 +265,9 @@ export fn Controller.deliver(edit self) -> u8? {
 
   ready = @ready_word()
   if ready == 0 { return none }
-  line = ready.trailing_zeros()
-  @undelivered &= ~(u64(1) << line)
-  u8(line)
+  line = u8(ready.trailing_zeros())
+  @undelivered &= ~bit_of(line)
+  line
 }
 
 // Clears a line's pending bit, whether or not it's masked or has been delivered. If it was pending
@@ -306,7 +309,8 @@ export fn Controller.acknowledge(edit self, line: u8) -> Acknowledgment fails No
     }
   }
 
-  bit = @bit_of(line)
+  @check_line(line)
+  bit = bit_of(line)
   if (@pending & bit) == 0 { return :not_pending }
   was_delivered = (@undelivered & bit) == 0
   @pending &= ~bit
@@ -336,7 +340,7 @@ export fn Controller.set_follow_up_delay(edit self, line: u8, delay: u64?)
     @delay(each) == if succeeds and each == line { delay } else { (old self).delay(each) }
   }
 
-  _ = @bit_of(line)
+  @check_line(line)
   @delays[line] = delay.map(length => FollowUpDelay.of(length) else fail ZeroDelay {})
 }
 
@@ -381,7 +385,7 @@ export fn Controller.schedule(edit self, line: u8, time: u64, period: u64?)
     }
   }
 
-  _ = @bit_of(line)
+  @check_line(line)
   repeat = period.map(length => Period.of(length) else fail ZeroPeriod {})
   if time < @clock { fail TimeHasPassed { time, now: @clock } }
 
@@ -409,7 +413,7 @@ export fn Controller.cancel(edit self, line: u8) fails NoSuchLine {
     }
   }
 
-  _ = @bit_of(line)
+  @check_line(line)
   @schedules[line] = Schedule.new()
   @follow_ups[line] = 0
 }
@@ -510,7 +514,7 @@ fn Controller.first_ready_time(edit self) -> u64? {
       }
     }
 
-    if (@mask >> line) % 2 == 0 and @next_raise(line) is some(time) {
+    if (@mask & bit_of(line)) == 0 and @next_raise(line) is some(time) {
       first = min(time, first else time)
     }
   }
@@ -529,7 +533,7 @@ fn Controller.next_raise(edit self, line: u8) -> u64? {
     }
   }
 
-  if (@undelivered >> line) % 2 == 1 { return none }
+  if (@undelivered & bit_of(line)) != 0 { return none }
   next = @schedules[line].next_after(@clock)
   follow_up = @follow_ups[line]
   if follow_up > @clock { min(follow_up, next else follow_up) } else { next }
@@ -537,7 +541,12 @@ fn Controller.next_raise(edit self, line: u8) -> u64? {
 
 fn Controller.ready_word(self) -> u64 { @undelivered & ~@mask }
 
-fn Controller.bit_of(self, line: u8) -> u64 fails NoSuchLine {
+fn Controller.check_line(self, line: u8) fails NoSuchLine {
   if line >= @line_count { fail NoSuchLine { line, line_count: @line_count } }
+}
+
+fn bit_of(line: u8) -> u64 {
+  require line < 64
+
   u64(1) << line
 }
