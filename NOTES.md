@@ -13,7 +13,7 @@
    times out or is dropped takes no interrupt with it. A line that's ready when a wait begins beats
    a deadline that has passed, on either clock.
 7. Raising, masking and acknowledging never touch the heap, even to start a follow-up.
-8. A thread that's blocked on a wait sleeps, and doesn't spin.
+8. A thread that's blocked on a wait sleeps, and doesn't stay busy.
 9. The simulated clock never goes back, and never passes a moment when a wait or pause that's under
    way could end. So a slow machine never causes a simulated timeout.
 10. A line is only raised when I raise it, or when a scheduled raise or a follow-up falls due. Each
@@ -24,8 +24,9 @@
 12. Whatever other threads call, a run never gives up short of its limit on a driver that sleeps,
     and polls each wait and pause when it's woken, unless one outside the run holds the clock. Yet
     it never waits for a call that's still to be made, or for a real deadline.
-13. In a run, while the clock stands still and the driver gets no line, 1,000,000 of its waits and
-    pauses may end without sleeping. The next that would gives no answer, and the run is unfinished.
+13. A wait or pause *spins* if it ends without sleeping and with no line. In a run, while the clock
+    stands still and the driver gets no line, it may spin 1,000,000 times. The next wait or pause
+    that would spin gives no answer, and the run is unfinished.
 14. An unfinished run gives the clock's reading, and the first reason that applies: rule 13 stopped
     its driver, the clock is at or past the limit, or the clock was held.
 
@@ -65,12 +66,12 @@ On simulated time:
 On runs:
 - A limit that's earlier than the clock is refused, and the driver isn't started.
 - A run may poll its driver when it hasn't been woken.
-- For rule 13, a run counts the waits and pauses of its own controller that its driver makes on the
-  run's thread. It leaves out those on another controller, and those inside `block_on` or another
-  run. But any line that the thread gets, from any controller, starts the count again.
-- Once a wait or pause has given no answer, so does each later one in that run that would end
-  without sleeping or a line. The run is unfinished even if its driver then ends. If such a wait or
-  pause outlives its run, it holds the clock until it's woken and begins again.
+- A run only counts the spins that its driver makes on the run's own controller and thread. It
+  leaves out those inside `block_on` or another run. But any line that the thread gets, from any
+  controller, starts the count again.
+- Once a wait or pause has given no answer, so does each later one in that run that would spin. The
+  run is unfinished even if its driver then ends. If one of them outlives its run, it's woken and
+  begins again, and it holds the clock until then.
 - If another thread moves the clock past a run's limit, the run ends once its driver sleeps, and no
   wakeup is on its way to it.
 - Before it gives up while a wait or pause could end, a run waits for the controller's wakers that

@@ -1,7 +1,30 @@
 # Waiting On Masked Lines
 
-A simulated interrupt controller with up to 64 lines, for testing Rust drivers before their hardware
-exists. Devices raise lines from any thread, and a driver sleeps until an unmasked one fires.
+This is a simulated interrupt controller with up to 64 lines, for testing Rust drivers before their
+hardware exists. Your test's devices raise lines from any thread, and your driver sleeps until an
+unmasked one fires. A test can run in real time, or on a simulated clock where its timing is exact.
+
+Its core is written and proved in Stet, and you call it through a Rust crate.
+
+## Building
+You need Stet, cargo and cc, on Linux with glibc. From this folder, generate the two crates that the
+Rust one depends on, and then run the example, which is a serial driver and its simulated device.
+
+```sh
+stet release --lib rust interrupts.stet -o dist/interrupts
+stet release --lib rust waiting.stet -o dist/waiting
+cargo run --manifest-path hosts/rust/Cargo.toml --example uart
+```
+
+The example prints `received: hello, board`. Use `stet release` as above, since in any other build
+the generated Rust allocates.
+
+To use the library, add `interrupts = { path = "…/hosts/rust" }` to your dependencies. Each Rust
+example below is a whole program, and is run as a test.
+
+## Waiting for an interrupt
+A driver awaits a line and acknowledges it. Here it gets line 5 at once, sleeps until another thread
+unmasks line 2, and then times out.
 
 ```rust
 use interrupts::{block_on, Controller, Wake};
@@ -93,12 +116,13 @@ task. It goes no further while that holds, however late the task runs. So drop a
 polled and no longer want.
 
 A run gives the driver's result, or else drops the driver and gives
-`RunError::Unfinished { now, reason }`. That has the clock's reading, and the first of these that
-applies. Its message gives both too.
+`RunError::Unfinished { now, reason }`. That has the clock's reading, and the first of the reasons
+below that applies. Its message gives both too. A *spin* is a wait or pause that ends without
+sleeping and with no line, as one does if its time has already come.
 
 | `Reason` | What happened |
 |-|-|
-| `PolledWithoutSleeping` | While the clock stood still and the driver got no line, it *spun* 1,000,000 times: a wait or pause ended without sleeping. The next that would have done so gave no answer. |
+| `PolledWithoutSleeping` | While the clock stood still and the driver got no line, it spun 1,000,000 times. The next wait or pause that would have spun gave no answer. |
 | `LimitReached` | The driver is asleep, and the clock is at or past the limit. |
 | `ClockHeld` | The driver is asleep, and a wait or pause that could end holds the clock. Look for one that was polled and then kept, in the driver or outside it. |
 
@@ -106,9 +130,9 @@ A run may wait for another thread to finish waking a task. It never waits for a 
 be made, or for a real deadline.
 
 ### What to watch for
-- **A run can't stop a driver that spins in any other way.** The test hangs if its driver loops
-  without waiting, yields for ever, or keeps raising a line and taking it. So it does if the driver
-  spins inside `block_on`, or on another controller.
+- **A run can't stop a driver that stays busy in any other way.** The test hangs if its driver loops
+  without waiting, yields for ever, or keeps raising a line and taking it. It also hangs if the
+  driver keeps spinning inside `block_on`, or on another controller.
 - **Several drivers belong in one run.** Join them into one future. With a run for each, one
   driver's wait holds the clock against the other's run, which ends unfinished.
 - **A run outruns real deadlines.** It moves the clock at once, so `wait_until` with 10 ms to go
@@ -157,30 +181,9 @@ Either can be called at any time, from any thread, and neither raises anything.
   leaves it as it is. `cancel` removes it, and keeps the delay.
 - One that would fall past the clock's end isn't started.
 
-## Building
-You need Stet, cargo and cc, on Linux with glibc.
-
-```sh
-stet release --lib rust interrupts.stet -o dist/interrupts
-stet release --lib rust waiting.stet -o dist/waiting
-cargo run --manifest-path hosts/rust/Cargo.toml --example uart
-```
-
-Then add `interrupts = { path = "…/hosts/rust" }` to your dependencies. Use release builds as
-above, since in any other the generated Rust allocates.
-
-| Where | What |
-|-|-|
-| interrupts.stet | The controller, its simulated clock and its follow-ups |
-| schedule.stet | One line's scheduled raises, apart from its follow-up |
-| sequences.stet | Claims about sequences of calls |
-| waiting.stet | The wait with a real deadline, or none |
-| hosts/rust/src/ | The crate that you call, which adds a lock, wakes tasks and runs drivers |
-| hosts/rust/examples/uart.rs | A serial driver and its simulated device |
-| test/hosts.sh | Builds all that, and runs the Rust tests |
-| slow/races.sh | Gives the races between a run and other threads many more tries |
-
 ## What's proved
+`stet prove --thorough` proves what follows, which is all about the Stet code.
+
 Of the controller:
 - When a wait looks for a line, it gets the lowest that's ready, if any is. So it never gets a
   masked one.
@@ -225,9 +228,10 @@ Of the wait with a real deadline, or none:
   a year.
 - It fails only if it's canceled, or if its sleep gives a broken answer.
 
-The Stet code of all these can't panic, unless memory runs out.
+The Stet code of all these can't panic, unless memory runs out. The number of lines is checked at
+run time, when a controller is made.
 
-## Where the proofs stop
+### Where the proofs stop
 - The controller and the wait are proved apart. The Rust crate that joins them isn't proved, so
   waking a task when its line or its time comes is only tested.
 - The clock's proofs trust the Rust crate to say which waits and pauses are under way, and whether a
@@ -235,44 +239,49 @@ The Stet code of all these can't panic, unless memory runs out.
   its driver's spins, and deciding when and why it gives up.
 - The real wait's proofs trust the Rust crate for the time that's left, and Stet's runtime for
   whether it's canceled. They stop at the sleep that it asks for. That the sleep lasts until a line
-  is ready or its time is up, so that the wait neither spins nor ends late, is only tested.
+  is ready or its time is up, so that the wait neither stays busy nor ends late, is only tested.
 - The Rust crate panics if a wait fails. It only cancels a wait that has been dropped, and its sleep
   has no answer to get wrong, so that shouldn't happen. It also panics if the machine has no stack,
   memory or thread left for a call, and passes on a panic in a waker that the call woke.
 
 ## What's only tested
-- A sleeping waiter is woken once by a raise or an unmask, even one in the middle of a poll, and
-  isn't woken while no line is ready. Random steps with four waiters are compared with a plain
-  model.
-- With many waiters and threads, each raise reaches exactly one.
-- A wait keeps to its `Instant`. On a clock that the tests move, a waiter that runs 1 ns before its
-  deadline gets its line, one that runs at it times out, and a sleeper is woken about a millisecond
-  after it. A stall in the middle of a poll doesn't move the deadline. A deadline that has passed
-  means no sleep. Deadlines up to 32 years off are waited out on that clock, and up to 20 ms on the
-  real one.
-- A dropped wait takes no line.
-- A thread that's blocked on any wait or pause sleeps: it uses under 50 ms of processor time in
-  500 ms or more.
-- Every wait and pause holds the simulated clock until it ends or is dropped, and a move wakes just
-  those that could end. Random steps are compared with a model that counts each nanosecond, and
-  other threads move the clock while a driver waits.
-- From Rust, follow-ups start and wake their waiters as that model says. Threads that change a
-  line's delay and acknowledge it at once start just one.
-- A run ends as described above, at the time and for the reason that the model gives. It gives the
-  same lines at the same times even if its thread is held up in the middle of a wait.
-- A run doesn't give up on a driver that polls its waits and pauses when they're woken, whatever
-  other threads call. Random drivers of up to eight tasks, with wakers of their own, are run while
-  two threads make random calls and are held up in those wakers. A run that waits for a waker
-  sleeps, and ends even if some call is always under way.
-- A run stops its driver after just 1,000,000 waits and pauses of any kind that end without
-  sleeping, and counts again when the clock moves or the driver gets a line. Nothing stops them
-  outside a run.
-- Empty time and repeats that wake nobody cost next to nothing. The tests go up to a year of repeats
-  1 ns apart, 500,000 scheduled raises, 500,000 follow-ups and 100,000 sleepers.
-- A waker may use the controller, drop its task, or wait for a thread that does, though not for
-  another thread's run to give up. One that panics stops neither the controller nor the other
-  waiters, and their deadlines still pass.
-- The Rust side of raising, masking and acknowledging keeps off the heap too, even while waiters
-  sleep in `block_on`. What another executor's waker does is up to it.
+Everything that the Rust crate adds is only tested. `stet test --thorough --scripts` runs those
+tests along with the Stet ones, and `sh slow/races.sh` gives the races many more tries.
 
-The number of lines is checked at run time, when a controller is made.
+- **Waking.** A raise, an unmask or a move wakes just the waits and pauses that could then end, and
+  wakes each once, even in the middle of a poll. Each holds the clock until it ends or is dropped,
+  and a dropped wait takes no line. Random steps with four waiters, including follow-ups and runs,
+  are compared with a model that counts each nanosecond.
+- **Real deadlines.** A wait that runs 1 ns before its `Instant` gets its line, one that runs at it
+  times out, and a sleeper is woken about a millisecond after it. A stalled thread doesn't move the
+  deadline. The tests wait up to 32 years on a clock that they move, and briefly on the real one.
+- **Runs.** A run ends when and why this page says, and gives the same lines at the same times even
+  if its thread is held up. It allows just 1,000,000 spins of any kind, and counts again when the
+  clock moves or the driver gets a line. Nothing stops them outside a run.
+- **Threads.** Each raise reaches exactly one of many waiters, threads that move the clock cause no
+  timeout, and threads that acknowledge a line at once start just one follow-up. Whatever they call,
+  a run doesn't give up on a driver that polls its waits and pauses when they're woken, and it ends
+  even if some call is always under way. That's tried on random drivers of up to eight tasks, with
+  wakers like those of `FuturesUnordered`, but not on the futures crate itself.
+- **Other executors' wakers.** A waker may use the controller, drop its task, or wait for a thread
+  that does, though not for another thread's run to give up. One that panics stops neither the
+  controller nor the other waiters, and their deadlines still pass.
+- **Costs.** The Rust side of raising, masking and acknowledging keeps off the heap, apart from what
+  another executor's waker does. A thread that's blocked on a wait, a pause or a run uses under
+  50 ms of processor time in 500 ms. Empty time and repeats that wake nobody cost next to nothing.
+  The tests go up to a year of repeats 1 ns apart, 500,000 scheduled raises, 500,000 follow-ups and
+  100,000 sleepers.
+
+## What's where
+| Where | What |
+|-|-|
+| interrupts.stet | The controller, its simulated clock and its follow-ups |
+| schedule.stet | One line's scheduled raises, apart from its follow-up |
+| sequences.stet | Claims about sequences of calls |
+| waiting.stet | The wait with a real deadline, or none |
+| hosts/rust/src/ | The crate that you call. The head of lib.rs says what each module does |
+| hosts/rust/tests/ | Its tests, by subject, with their shared helpers in support/ |
+| hosts/rust/examples/uart.rs | A serial driver and its simulated device |
+| test/hosts.sh | Builds all that, and runs the Rust tests |
+| slow/races.sh | Gives the races between a run and other threads many more tries |
+| NOTES.md | The rules that must always hold, the finer ones that this page leaves out, and the limits |
